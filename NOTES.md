@@ -1,0 +1,21 @@
+# Notes
+
+## Open questions
+- **Which display is it?** SPEC.md names no protocol, so the frames and the log are this project's
+  own design. A real display needs firmware that speaks it.
+- **Should a button turn the page while an acknowledgment is missing?** Here it doesn't: it sends
+  the same page again, in full. If that page was lost on the way, turning would skip it unread. The
+  price is that a very quick second press has to be repeated.
+- **Is a blank between words a cell that mustn't be skipped?** Here it is. So after a word that ends
+  in the last cell, the next page starts with a blank, and is only that blank if the next word is
+  exactly as wide as the row.
+
+## Rules that must always hold
+1. Once the display acknowledges an update, its pins are exactly the page, blank to the end of the
+   row.
+2. After a reset or a missing acknowledgment, the whole row is written again.
+3. A visitor misses nothing: every cell is on one page, in order, and a button never leaves a page
+   that the display hasn't acknowledged.
+4. A word that fits on one row is never split.
+5. No update takes more bytes on the line than it has to, escapes included.
+6. No cell can be mistaken for the edge of a frame, or for flow control.
