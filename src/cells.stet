@@ -1,6 +1,9 @@
 // A braille cell is a byte with one bit for each pin: dot 1 is the lowest bit, and dot 8 the
 // highest. Unicode's braille patterns are numbered the same way, from U+2800.
 
+// The number of cells in a display's row. A frame gives a position or a count in one byte.
+pub type Width = Int where 1 <= it <= 255
+
 pub const blank: u8 = 0
 const first_pattern: u32 = 0x2800
 
