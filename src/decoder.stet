@@ -1,16 +1,26 @@
 // The display's side of the protocol: what a frame does to the pins.
-import ./protocol { changes, checksum, checksum_size, patch_tag, patches, rewrite_tag }
+import ./protocol { changes, checksum, checksum_size, overhead, patch_tag, patches, rewrite_tag }
 import ./wire
 
 pub data Decoded { number: u8, is_rewrite: Bool, row: List<u8> }
 
 // Returns none for a frame that the display would refuse, and so not acknowledge.
 pub fn decode(pins: [u8], frame: [u8]) -> Decoded? {
+  claim if result is some(got) {
+    any change: List<u8> {
+      changes(change, pins, got.row)
+        and frame.size == overhead(got.number, checksum(got.number, got.row)) + wire.cost(change)
+    }
+  }
+
   payload = try wire.unframe(frame)
   change_end = payload.size - checksum_size
   change = try payload.slice(1, change_end)
   row = try changed(pins, change)
   if payload[change_end..] != checksum(payload[0], row) { return none }
+  prove payload == [payload[0]] + change + checksum(payload[0], row)
+  prove changes(change, pins, row)
+    and frame.size == overhead(payload[0], checksum(payload[0], row)) + wire.cost(change)
   Decoded { number: payload[0], is_rewrite: change[0] == rewrite_tag, row }
 }
 

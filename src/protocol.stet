@@ -5,6 +5,7 @@
 // where the change is either `R` and every cell of the row, or `P` and any number of stretches.
 // A stretch is a position, a count and that many cells. Stretches go from left to right.
 import crc
+import ./wire { byte_cost, cost }
 
 pub const rewrite_tag: u8 = 'R'
 pub const patch_tag: u8 = 'P'
@@ -21,6 +22,9 @@ pub fn checksum(number: u8, row: [u8]) -> [u8; checksum_size] {
 
 // The catalog's check value for CRC-16/X-25 is 0x906e.
 expect checksum('1', "23456789") == [0x6e, 0x90]
+
+// The bytes of an update's frame that don't depend on how its row is sent.
+pub spec fn overhead(number: u8, sum: [u8]) -> Int { 2 + byte_cost(number) + cost(sum) }
 
 // Whether the change takes a display from the row `before` to the row `after`.
 pub spec fn changes(change: [u8], before: [u8], after: [u8]) -> Bool {

@@ -20,6 +20,8 @@ pub fn byte_cost(byte: u8) -> Int {
 pub spec fn cost(payload: [u8]) -> Int { payload.sum(byte => byte_cost(byte)) }
 
 spec fn escaped(payload: [u8]) -> [u8] {
+  claim result.size == cost(payload)
+
   first = payload.first() else return []
   (if is_reserved(first) { [escape, first ^ escaped_bit] } else { [first] }) + escaped(payload[1..])
 }
@@ -52,7 +54,7 @@ pub fn frame(payload: [u8]) -> List<u8> {
 
 // Returns the payload, or none if the bytes aren't exactly one frame.
 pub fn unframe(bytes: [u8]) -> List<u8>? {
-  claim if result is some(payload) { carries(bytes, payload) }
+  claim if result is some(payload) { carries(bytes, payload) and bytes.size == cost(payload) + 2 }
   claim every payload: List<u8> {
     if carries(bytes, payload) { result == payload }
   }

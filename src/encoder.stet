@@ -1,0 +1,56 @@
+// Builds the frame for one update.
+import ./decoder { Decoded, decode }
+import ./patching
+import ./protocol { changes, checksum, overhead, patch_tag, rewrite_tag }
+import ./wire
+
+// A frame that sets every pin, for when nothing is known about them.
+pub fn rewrite(number: u8, row: [u8]) -> List<u8> {
+  claim every pins: List<u8> {
+    if pins.size == row.size {
+      decode(pins, result) is some(got)
+        and got.number == number
+        and got.row == row
+        and got.is_rewrite
+    }
+  }
+
+  frame(number, concat([[rewrite_tag], row]), row)
+}
+
+// The shortest frame that takes the pins from `before` to `after`. A tie goes to the rewrite, which
+// doesn't depend on the pins.
+pub fn shortest(number: u8, before: [u8], after: [u8]) -> List<u8> {
+  require before.size == after.size, after.size <= 255
+  claim decode(before, result) is some(got) and got.number == number and got.row == after
+  claim every other: List<u8> {
+    if decode(before, other) is some(got) and got.number == number and got.row == after {
+      result.size <= other.size
+    }
+  }
+
+  whole = rewrite(number, after)
+  patch = frame(number, concat([[patch_tag], patching.cheapest_stretches(before, after)]), after)
+  prove every change: List<u8> {
+    if changes(change, before, after) {
+      min(patch.size, whole.size) <= overhead(number, checksum(number, after)) + wire.cost(change)
+    }
+  } by {
+    prove if change.size > 0 {
+      wire.cost(change) == wire.byte_cost(change[0]) + wire.cost(change[1..])
+    }
+  }
+
+  if patch.size < whole.size { patch } else { whole }
+}
+
+fn frame(number: u8, change: [u8], row: [u8]) -> List<u8> {
+  claim result.size == overhead(number, checksum(number, row)) + wire.cost(change)
+  claim every pins: List<u8> {
+    if changes(change, pins, row) {
+      decode(pins, result) == Decoded { number, is_rewrite: change[0] == rewrite_tag, row }
+    }
+  }
+
+  wire.frame(concat([[number], change, checksum(number, row)]))
+}
