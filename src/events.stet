@@ -1,0 +1,65 @@
+// The log of what the display said, with one event on each line.
+import ./cells { Width }
+
+pub type Event =
+  | hello(Width)
+  | next
+  | previous
+  | ack(u8?)  // With no number, it answers the latest update.
+  | timeout
+  | reset
+
+pub Event is Shown {
+  fn text(self) -> Text {
+    match self {
+      :hello(width) => "hello {width}"
+      :next => "next"
+      :previous => "previous"
+      :ack(some(number)) => "ack {number}"
+      :ack(none) => "ack"
+      :timeout => "timeout"
+      :reset => "reset"
+    }
+  }
+}
+
+table Problem | message: Str {
+  unknown     | "expected hello WIDTH, next, previous, ack, ack NUMBER, timeout or reset"
+  bad_width   | "hello needs a width from 1 to 255"
+  bad_number  | "an ack's number is from 0 to 255"
+}
+
+pub type InvalidLine { line: Int, problem: Problem }
+
+pub InvalidLine is Shown {
+  fn text(self) -> Text { "line {@line}: {@problem.message}" }
+}
+
+// A # starts a comment.
+pub fn parse(log: Str) -> List<Event> {
+  var events = List<Event>()
+  for index, line in log.lines() {
+    words = line.cut('#').0.words().list()
+    if words.is_empty() { continue }
+    events.push(parse_event(words) catch problem { fail InvalidLine { line: index + 1, problem } })
+  }
+
+  events
+}
+
+fn parse_event(words: [Str]) -> Event {
+  match words {
+    ["hello"] => fail Problem.bad_width
+    ["hello", digits] => :hello(parse_width(digits) else fail Problem.bad_width)
+    ["next"] => :next
+    ["previous"] => :previous
+    ["ack"] => :ack(none)
+    ["ack", digits] => :ack(parse_number(digits) else fail Problem.bad_number)
+    ["timeout"] => :timeout
+    ["reset"] => :reset
+    else => fail Problem.unknown
+  }
+}
+
+fn parse_width(digits: Str) -> Width? { Width.of(try digits.parse_digits(10)) }
+fn parse_number(digits: Str) -> u8? { u8.of(try digits.parse_digits(10)) }

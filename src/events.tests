@@ -1,0 +1,25 @@
+test "a log may have comments, blank lines and stray spaces" {
+  expect parse("# Monday\r\n  hello\t255 \r\n\r\nack 0 # at last\nnext")
+    == [:hello(255), :ack(0), :next]
+}
+
+test "any events read back from their text" (events: List<Event>) {
+  expect parse(events.map(event => "{event}").join("\n")) == events
+}
+
+test "a width that no frame could address is refused" {
+  expect parse(
+    "\nhello {each("", "0", "256", "-1", "wide", "99999999999999999999")}"
+  ) fails InvalidLine { line: 2, problem: :bad_width }
+}
+
+test "an ack's number is one byte" {
+  expect parse("ack {each("256", "-1", "one")}") fails InvalidLine { line: 1, problem: :bad_number }
+}
+
+test "any other line is refused" {
+  expect parse(each("nxet", "next 2", "hello 2 40", "NEXT")) fails InvalidLine {
+    line: 1,
+    problem: :unknown,
+  }
+}
