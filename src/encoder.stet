@@ -4,16 +4,29 @@ import ./patching
 import ./protocol { changes, checksum, overhead, patch_tag, rewrite_tag }
 import ./wire
 
-// A frame that sets every pin, for when nothing is known about them.
-pub fn rewrite(number: u8, row: [u8]) -> List<u8> {
-  claim every pins: List<u8> {
+// Whether the frame is a rewrite that leaves this row, whatever the pins were.
+pub spec fn is_rewrite(sent: [u8], number: u8, row: [u8]) -> Bool {
+  every pins: List<u8> {
     if pins.size == row.size {
-      decode(pins, result) is some(got)
-        and got.number == number
-        and got.row == row
-        and got.is_rewrite
+      decode(pins, sent) is some(got) and got.number == number and got.row == row and got.is_rewrite
     }
   }
+}
+
+// Whether the frame takes the pins from `before` to `after`, and no shorter frame does.
+pub spec fn is_shortest(sent: [u8], number: u8, before: [u8], after: [u8]) -> Bool {
+  updates(sent, number, before, after) and every other: List<u8> {
+    if updates(other, number, before, after) { sent.size <= other.size }
+  }
+}
+
+pub spec fn updates(sent: [u8], number: u8, before: [u8], after: [u8]) -> Bool {
+  decode(before, sent) is some(got) and got.number == number and got.row == after
+}
+
+// A frame that sets every pin, for when nothing is known about them.
+pub fn rewrite(number: u8, row: [u8]) -> List<u8> {
+  claim is_rewrite(result, number, row)
 
   frame(number, concat([[rewrite_tag], row]), row)
 }
@@ -22,12 +35,7 @@ pub fn rewrite(number: u8, row: [u8]) -> List<u8> {
 // doesn't depend on the pins.
 pub fn shortest(number: u8, before: [u8], after: [u8]) -> List<u8> {
   require before.size == after.size, after.size <= 255
-  claim decode(before, result) is some(got) and got.number == number and got.row == after
-  claim every other: List<u8> {
-    if decode(before, other) is some(got) and got.number == number and got.row == after {
-      result.size <= other.size
-    }
-  }
+  claim is_shortest(result, number, before, after)
 
   whole = rewrite(number, after)
   patch = frame(number, concat([[patch_tag], patching.cheapest_stretches(before, after)]), after)

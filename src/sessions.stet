@@ -1,0 +1,117 @@
+// The conversation with one display: which page it should show, and what to send for each event.
+import ./cells { Width }
+import ./encoder
+import ./events { Event }
+import ./labels { Label }
+import ./paging { Page }
+
+pub type Session {
+  pub readonly label: Label,
+  pub readonly width: Width,
+  pub readonly pages: List<Page>,
+  pub readonly page: Size = 0,
+  pub readonly number: u8 = 0,  // of the latest update
+  pub readonly state: State = :unsent,
+}
+  claim @pages == paging.paginate(@label, @width) and @page < @pages.size
+
+// What has become of the current page.
+pub type State = unsent | sent | acknowledged
+
+pub fn Session.new(take label: Label, width: Width) -> Session {
+  claim identical(result.label, old label) and result.width == width
+  claim result.page == 0 and result.state == :unsent
+
+  pages = paging.paginate(label, width)
+  Session { label, width, pages }
+}
+
+// What the pins should be.
+pub fn Session.row(self) -> List<u8> { paging.row(@label, @pages[@page], @width) }
+
+// Returns the frame to send, if the event calls for one.
+pub fn Session.handle(edit self, event: Event) -> List<u8>? {
+  spec is_button = event is :next | :previous
+  spec was_acknowledged = old @state == :acknowledged
+  spec may_turn = is_button and was_acknowledged
+  spec is_ack_missing = not was_acknowledged and (is_button or event is :timeout)
+  spec is_answer = old @state == :sent and (event == :ack(none) or event == :ack(old @number))
+  spec place = (old @pages)[old @page].start
+
+  // A page is acknowledged only by an answer to the latest update, and never changes unsent.
+  claim if result is none {
+    @row() == (old self).row()
+      and @number == old @number
+      and @state == if is_answer { :acknowledged } else { old @state }
+  } else {
+    @number == old @number +% 1 and @state == :sent
+  }
+
+  // A reset or a missing acknowledgment forces a rewrite. Any other frame turns the page from the
+  // acknowledged row, as briefly as it can be done.
+  claim if event is :hello(_) | :reset or is_ack_missing {
+    result is some(frame) and encoder.is_rewrite(frame, @number, @row())
+  } else if @page != old @page {
+    result is some(frame) and encoder.is_shortest(frame, @number, (old self).row(), @row())
+  } else {
+    result is none
+  }
+
+  // A button moves by one page, and only from a page that the visitor was shown.
+  claim if @width == old @width {
+    @page == match event {
+      :next if may_turn => min(old @page + 1, @pages.size - 1)
+      :previous if may_turn => max(old @page - 1, 0)
+      else => old @page
+    }
+  }
+
+  // A new width keeps the visitor's place.
+  claim identical(@label, old @label)
+  claim @width == if event is :hello(width) { width } else { old @width }
+  claim if @width != old @width and @label.cells.size > 0 {
+    @pages[@page].start <= place < @pages[@page].end
+  }
+
+  match event {
+    :hello(width) => {
+      if width != @width { @resize(width) }
+      @rewrite()
+    }
+    :reset => @rewrite()
+    :next | :previous | :timeout if @state != :acknowledged => @rewrite()
+    :next => @turn_to(@page + 1)
+    :previous => @turn_to(@page - 1)
+    :timeout => none
+    :ack(number) => {
+      if @state == :sent and (number else @number) == @number { @state = :acknowledged }
+      none
+    }
+  }
+}
+
+// Pages the label again, and moves to the page that has the first cell of the current one.
+fn Session.resize(edit self, width: Width) {
+  place = @pages[@page].start
+  @width = width
+  @pages = paging.paginate(@label, width)
+  @page = @pages.find_last_where(page => page.start <= place) else panic("a page starts at 0")
+}
+
+fn Session.rewrite(edit self) -> List<u8> {
+  @begin_update()
+  encoder.rewrite(@number, @row())
+}
+
+fn Session.turn_to(edit self, page: Int) -> List<u8>? {
+  if not (0 <= page < @pages.size) { return none }
+  shown = @row()
+  @page = page
+  @begin_update()
+  encoder.shortest(@number, shown, @row())
+}
+
+fn Session.begin_update(edit self) {
+  @number +%= 1
+  @state = :sent
+}
