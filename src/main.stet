@@ -1,4 +1,4 @@
-// The command: reads a label and a log, and prints the updates that the display would be sent.
+// The command: reads a label and a log, saves the frames and prints their preview.
 import cli
 import io
 import system
@@ -11,9 +11,10 @@ import ./replay
 data Options {
   label: cli.File,      // the label, in Unicode braille
   log: cli.FileOrDash,  // what the display said, or - for standard input
+  out: cli.File?,       // save the frames here, as raw bytes
 }
 
-Options is cli.Cli { label as "LABEL", log as "LOG" }
+Options is cli.Cli { label as "LABEL", log as "LOG", out as "-o --out FILE" }
 
 // A mistake in the label or the log.
 type InvalidInput { message: Text }
@@ -23,12 +24,20 @@ fn read_text(name: Str, path: Path?) -> Text {
   bytes.into_text() else fail InvalidInput { message: "the {name} isn't UTF-8" }
 }
 
+fn would_overwrite_input(options: Options) -> Bool {
+  out = options.out?.path() else return false
+  io.is_same_file(out, options.label.path())
+    or (options.log.path() is some(log) and io.is_same_file(out, log))
+}
+
 fn run(options: Options) {
+  if would_overwrite_input(options) { fail cli.invalid("braille", "--out is one of the inputs") }
   label_text = read_text("label", options.label.path())
   label = labels.parse(label_text) catch e { fail InvalidInput { message: "label: {e}" } }
   log_text = read_text("log", options.log.path())
   log = events.parse(log_text) catch e { fail InvalidInput { message: "log: {e}" } }
   played = replay.run(label, log) catch e { fail InvalidInput { message: "log: {e}" } }
+  if options.out is some(out) { io.save_or_print(out.path(), add => add(played.frames())) }
   io.with_stdout(add => preview.write(played, add))
 }
 
@@ -37,6 +46,7 @@ fn main() -> u8 {
   run(options) catch failure {
     return match failure {
       InvalidInput(invalid) => io.report(1, "braille: {system.unquoted_line(invalid.message)}")
+      cli.Error(error) => cli.report(error)
       io.Error(error) => io.report(2, "braille: {error}")
     }
   }

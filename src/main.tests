@@ -1,5 +1,8 @@
 // These tests run the real main on a simulated machine.
-import server/scenarios { CommandResult, run_command }
+import codec
+import server/scenarios {
+  CommandResult, check_all_or_nothing, read_file, read_file_bytes, run_command, write_file,
+}
 
 const label = "⠓⠁⠇⠇ ⠼⠁\n⠓⠁⠇⠇ ⠼⠃\n"
 
@@ -60,4 +63,33 @@ test "a missing file or operand exits with 2" with scenarios {
     expect run_command("x log") == refusal(2, "\"x\": no such file or folder")
     expect run_command("label").exit_code == 2
   })
+}
+
+test "--out saves the very frames that the preview shows" with scenarios {
+  with_tool(() => {
+    preview = run_command("label - -o frames", input: "hello 8\nack\nnext\nreset").stdout
+    listed = preview.lines().filter(line => line.starts_with("  7e "))
+    expect listed.size == 3
+    expect read_file_bytes("frames") == codec.from_hex(listed.join("").replace(" ", ""))
+  })
+}
+
+test "--out never replaces an input" with scenarios {
+  with_tool(() => {
+    result = run_command("label log -o {each("label", "./log")}")
+    expect result.exit_code == 2 and result.stderr.contains("--out is one of the inputs")
+    expect read_file("label") == label and read_file("log") == "hello 8\n"
+  })
+}
+
+test "a mistake late in the log leaves the old frames alone" with scenarios {
+  with_tool(() => {
+    write_file("frames", "old")
+    expect run_command("label - -o frames", input: "hello 8\nack\nnxet").exit_code == 1
+    expect read_file("frames") == "old"
+  })
+}
+
+test "whatever fails, the frames are saved whole or not at all" with scenarios {
+  with_tool(() => check_all_or_nothing("label log -o frames"))
 }
