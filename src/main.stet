@@ -2,19 +2,23 @@
 import cli
 import io
 import system
-import ./events
-import ./labels
+import ./cells { Width }
+import ./events { Event }
+import ./labels { Label }
 import ./preview
 import ./replay
 
 // Turns a braille label into serial updates for a one-row display, and previews them.
 data Options {
-  label: cli.File,      // the label, in Unicode braille
-  log: cli.FileOrDash,  // what the display said, or - for standard input
-  out: cli.File?,       // save the frames here, as raw bytes
-}
+  label: cli.File,       // the label, in Unicode braille
+  log: cli.FileOrDash?,  // what the display said, or - for standard input
+  width: Width?,         // in place of a log, go through every page on a display this wide
+  out: cli.File?,        // save the frames here, as raw bytes
+} where (log is none) != (width is none), "give either a LOG or --width"
 
-Options is cli.Cli { label as "LABEL", log as "LOG", out as "-o --out FILE" }
+Options is cli.Cli {
+  label as "LABEL", log as "LOG", width as "-w --width CELLS", out as "-o --out FILE"
+}
 
 // A mistake in the label or the log.
 type InvalidInput { message: Text }
@@ -24,18 +28,31 @@ fn read_text(name: Str, path: Path?) -> Text {
   bytes.into_text() else fail InvalidInput { message: "the {name} isn't UTF-8" }
 }
 
+fn read_label(path: Path) -> Label {
+  text = read_text("label", path)
+  labels.parse(text) catch e { fail InvalidInput { message: "label: {e}" } }
+}
+
+fn read_log(path: Path?) -> List<Event> {
+  text = read_text("log", path)
+  events.parse(text) catch e { fail InvalidInput { message: "log: {e}" } }
+}
+
 fn would_overwrite_input(options: Options) -> Bool {
   out = options.out?.path() else return false
   io.is_same_file(out, options.label.path())
-    or (options.log.path() is some(log) and io.is_same_file(out, log))
+    or (options.log?.path() is some(log) and io.is_same_file(out, log))
 }
 
 fn run(options: Options) {
   if would_overwrite_input(options) { fail cli.invalid("braille", "--out is one of the inputs") }
-  label_text = read_text("label", options.label.path())
-  label = labels.parse(label_text) catch e { fail InvalidInput { message: "label: {e}" } }
-  log_text = read_text("log", options.log.path())
-  log = events.parse(log_text) catch e { fail InvalidInput { message: "log: {e}" } }
+  label = read_label(options.label.path())
+  log = if options.width is some(width) {
+    replay.every_page(label, width)
+  } else {
+    read_log(options.log?.path())
+  }
+
   played = replay.run(label, log) catch e { fail InvalidInput { message: "log: {e}" } }
   if options.out is some(out) { io.save_or_print(out.path(), add => add(played.frames())) }
   io.with_stdout(add => preview.write(played, add))

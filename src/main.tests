@@ -93,3 +93,18 @@ test "a mistake late in the log leaves the old frames alone" with scenarios {
 test "whatever fails, the frames are saved whole or not at all" with scenarios {
   with_tool(() => check_all_or_nothing("label log -o frames"))
 }
+
+test "--width goes through every page, as a visitor's log would" with scenarios {
+  with_tool(() => {
+    toured = run_command("label --width 5")
+    expect toured.stdout.contains("page 4 of 4")
+    expect toured == run_command("label -", input: "hello 5\nack\n" + "next\nack\n".repeat(3))
+  })
+}
+
+test "there has to be one log or one possible width" with scenarios {
+  with_tool(() => {
+    result = run_command(each("label log -w 5", "label -w 0", "label -w 256"))
+    expect result.exit_code == 2 and result.stdout == ""
+  })
+}

@@ -1,6 +1,8 @@
 // Runs a whole log through a session, and keeps what came of each event.
+import ./cells { Width }
 import ./events { Event }
 import ./labels { Label }
+import ./paging
 import ./sessions { Session }
 
 pub data Replay { steps: List<Step>, ends_acknowledged: Bool }
@@ -13,6 +15,13 @@ pub type NoGreeting {}
 
 pub NoGreeting is Shown {
   fn text(self) -> LogLine { "the display never announces its width, as in \"hello 20\"" }
+}
+
+// The log of a visitor who reads the whole label, on a display that answers every update.
+pub fn every_page(label: Label, width: Width) -> List<Event> {
+  var log: List<Event> = [:hello(width), :ack(none)]
+  for _ in 1..paging.paginate(label, width).size { log.extend([:next, :ack(none)]) }
+  log
 }
 
 pub fn run(label: Label, log: [Event]) -> Replay {
