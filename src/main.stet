@@ -41,7 +41,7 @@ fn read_log(path: Path?) -> List<Event> {
 fn would_overwrite_input(options: Options) -> Bool {
   out = options.out?.path() else return false
   io.is_same_file(out, options.label.path())
-    or (options.log?.path() is some(log) and io.is_same_file(out, log))
+    or (options.log is some(log) and io.is_same_file(out, log.path() else "/dev/stdin"))
 }
 
 fn run(options: Options) {

@@ -30,5 +30,14 @@ expect_text err 'neither a braille cell nor a space'
 expect_exit 2 "$PROGRAM" missing log
 expect_text err 'no such file or folder'
 
+# Frames never replace the log, even when it comes by standard input.
+expect_exit 2 "$PROGRAM" label - --out log < log
+expect_text err 'one of the inputs'
+expect_exit 0 "$PROGRAM" label log --out frames
+cp frames expected
+expect_exit 0 "$PROGRAM" label - --out frames < log
+cat log | expect_exit 0 "$PROGRAM" label - --out frames
+cmp expected frames
+
 expect_exit 0 "$PROGRAM" --help
 expect_text out usage
