@@ -6,6 +6,7 @@ pub data Decoded { number: u8, is_rewrite: Bool, row: List<u8> }
 
 // Returns none for a frame that the display would refuse, and so not acknowledge.
 pub fn decode(pins: [u8], frame: [u8]) -> Decoded? {
+  // Every frame that's accepted pays for some change, so the cheapest change is the shortest frame.
   claim if result is some(got) {
     any change: List<u8> {
       changes(change, pins, got.row)
@@ -18,9 +19,6 @@ pub fn decode(pins: [u8], frame: [u8]) -> Decoded? {
   change = try payload.slice(1, change_end)
   row = try changed(pins, change)
   if payload[change_end..] != checksum(payload[0], row) { return none }
-  prove payload == [payload[0]] + change + checksum(payload[0], row)
-  prove changes(change, pins, row)
-    and frame.size == overhead(payload[0], checksum(payload[0], row)) + wire.cost(change)
   Decoded { number: payload[0], is_rewrite: change[0] == rewrite_tag, row }
 }
 
@@ -43,7 +41,6 @@ fn patched(pins: [u8], stretches: [u8]) -> List<u8>? {
 
   var row = List<u8>(), rest = stretches
   while not rest.is_empty() {
-    invariant row.size <= pins.size
     invariant every after: List<u8> {
       patches(stretches, pins, after, 0)
         == (row.is_prefix_of(after) and patches(rest, pins, after, row.size))

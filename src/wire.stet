@@ -42,8 +42,6 @@ pub fn frame(payload: [u8]) -> List<u8> {
 
   var bytes: List<u8> = [flag]
   for at, byte in payload {
-    invariant bytes == [flag] + escaped(payload[..at])
-
     proof escaped_join(payload[..at], [byte])
     if is_reserved(byte) { bytes.extend([escape, byte ^ escaped_bit]) } else { bytes.push(byte) }
   }

@@ -46,12 +46,10 @@ proof fn no_patch_is_cheaper(steps: [Step], before: [u8], after: [u8], other: [u
   if other.size > 0 and other[0] == from {
     count = Int(other[1])
     no_patch_is_cheaper(steps, before, after, other[2 + count..], from + count)
+
+    // The first stretch's position and count, then its cells, and then the other stretches.
     prove cost(other) == cost(other[..2]) + cost(other[2..2 + count]) + cost(other[2 + count..])
-    prove other[..2] == [u8(from), u8(count)]
-    prove other[2..2 + count] == after[from..from + count]
-    prove cost(other) == stretch_cost(after, from, from + count) + cost(other[2 + count..])
   } else {
-    prove before[from] == after[from]
     no_patch_is_cheaper(steps, before, after, other, from + 1)
   }
 }
