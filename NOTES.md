@@ -19,3 +19,14 @@
 4. A word that fits on one row is never split.
 5. No update takes more bytes on the line than it has to, escapes included.
 6. No cell can be mistaken for the edge of a frame, or for flow control.
+
+## Other rules
+- Events before the first greeting are ignored, and a log with no greeting is refused.
+- A button that points past the first or the last page sends nothing, if that page is acknowledged.
+- A reset keeps the page and the width. Update numbers carry on through resets and greetings.
+- If a patch and a rewrite are the same size, the rewrite is sent.
+- Turning to a page with the same cells still sends an update, with no stretches, to be acknowledged.
+- An empty line in a label adds no page, and a label with no cells is one blank page.
+- The preview shows each update as if it arrived. A log that ends unacknowledged is noted there, and
+  isn't an error.
+- A mistake in the label or the log saves and previews nothing. `--out` may not be one of the inputs.
