@@ -55,11 +55,11 @@ Proved, for every label, width and event:
 - No frame that the decoder accepts could make a page turn in fewer bytes, escapes included.
 - No flag or flow-control byte appears inside a frame.
 
-Only tested: reading the label and the log, passing the events on in order, the preview's text and
-the saved file; that pages are as full as they can be and that each line starts one; that the
-checksum is the standard one and catches damage; and whole conversations on a line that loses and
-delays frames and answers. test/display.py checks the built program against a separate decoder. It
-hasn't been tried on a real display.
+Only tested: that the command never crashes; reading the label and the log, passing the events on in
+order, the preview's text and the saved file; that pages are as full as they can be and that each
+line starts one; that the checksum is the standard one and catches damage; and whole conversations
+on a line that loses and delays frames and answers. test/display.py checks the built program against
+a separate decoder. It hasn't been tried on a real display.
 
 The log is trusted: an `ack` with the latest number is taken to answer the latest update, and not
 the one 256 updates before it.

@@ -26,8 +26,13 @@ pub fn Session.new(take label: Label, width: Width) -> Session {
   Session { label, width, pages }
 }
 
-// What the pins should be.
-pub fn Session.row(self) -> List<u8> { paging.row(@label, @pages[@page], @width) }
+// What the pins should be. The claims on `handle` rest on this one.
+pub fn Session.row(self) -> List<u8> {
+  spec page_cells = @label.cells[@pages[@page].start..@pages[@page].end]
+  claim result == page_cells + repeated_byte(0, @width - page_cells.size)
+
+  paging.row(@label, @pages[@page], @width)
+}
 
 // Returns the frame to send, if the event calls for one.
 pub fn Session.handle(edit self, event: Event) -> List<u8>? {
