@@ -20,6 +20,19 @@ pub spec fn splits_no_short_word(label: Label, width: Int, cut: Int) -> Bool {
   }
 }
 
+pub spec fn is_on_one_line(label: Label, start: Int, end: Int) -> Bool {
+  every at in start + 1..end { not label.line_starts.has(at) }
+}
+
+// A page stops short of the row's end only where the label or a line does, or before a word that
+// fits on a row but not on what's left of this one.
+pub spec fn is_full(label: Label, width: Int, start: Int, end: Int) -> Bool {
+  end == start + width
+    or end == label.cells.size
+    or label.line_starts.has(end)
+    or any word_end in start + width + 1..end + width + 1 { is_word(label, end, word_end) }
+}
+
 // Each page fits the row and starts where the last one ended, from the first cell to the last.
 pub spec fn covers(pages: [Page], size: Int, width: Int) -> Bool {
   pages.size > 0
@@ -33,8 +46,12 @@ pub spec fn covers(pages: [Page], size: Int, width: Int) -> Bool {
 pub fn paginate(label: Label, width: Width) -> List<Page> {
   claim covers(result, label.cells.size, width)
   claim every page in result { splits_no_short_word(label, width, page.end) }
+  claim every page in result { is_on_one_line(label, page.start, page.end) }
+  claim every page in result { is_full(label, width, page.start, page.end) }
   claim if label.cells.size > 0 {
     every page in result { page.start < page.end }
+  } else {
+    result.size == 1
   }
 
   var pages = List<Page>(), start = 0
@@ -50,6 +67,7 @@ fn page_end(label: Label, start: Size, width: Width) -> Size {
   require start <= label.cells.size
   claim min(start + 1, label.cells.size) <= result <= min(start + width, label.cells.size)
   claim splits_no_short_word(label, width, result)
+  claim is_on_one_line(label, start, result) and is_full(label, width, start, result)
 
   row_end = min(start + width, label.cells.size)
   for at in start + 1..row_end {
@@ -62,7 +80,20 @@ fn page_end(label: Label, start: Size, width: Width) -> Size {
   while word_start > start and is_inside_word(label, word_start) { word_start -= 1 }
   while word_end - word_start <= width and is_inside_word(label, word_end) { word_end += 1 }
 
+  // This is the word that moves to the next page, if one does.
+  prove if word_start < row_end and word_end - word_start <= width {
+    is_word(label, word_start, word_end)
+  }
+
   if word_end - word_start <= width { word_start } else { row_end }
+}
+
+// The rules leave no choice: a page that keeps them would break one if it were any longer.
+pub proof fn no_page_could_be_longer(label: Label, width: Width, page: Page, later_end: Int) {
+  require is_full(label, width, page.start, page.end)
+  require page.start < page.end < later_end <= min(page.start + width, label.cells.size)
+  claim not (is_on_one_line(label, page.start, later_end)
+    and splits_no_short_word(label, width, later_end))
 }
 
 // Whether the cells on both sides of this position belong to the same word.
