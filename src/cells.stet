@@ -7,8 +7,16 @@ pub type Width = Int where 1 <= it <= 255
 pub const blank: u8 = 0
 const first_pattern: u32 = 0x2800
 
+pub spec fn is_cell(code_point: Int) -> Bool { code_point == ' ' or 0x2800 <= code_point <= 0x28ff }
+
+pub spec fn dots(code_point: Int) -> u8 {
+  if 0x2800 <= code_point <= 0x28ff { u8(code_point - 0x2800) } else { 0 }
+}
+
 // Translators write a blank cell either as a space or as the empty pattern.
 pub fn from_char(char: Char) -> u8? {
+  claim result == if is_cell(Int(char)) { some(dots(Int(char))) } else { none }
+
   if char == ' ' { return blank }
   u8.of(Int(char) - first_pattern)
 }

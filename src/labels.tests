@@ -10,6 +10,11 @@ test "text that wasn't translated is refused, with its place" {
   expect parse("⠁\t⠃") fails NotBraille { line: 1, column: 2, char: '\t' }
 }
 
+test "a stray carriage return or byte order mark is refused, and not dropped" {
+  expect parse("⠁\r⠃") fails NotBraille { line: 1, column: 2, char: '\r' }
+  expect parse("⠁\n\u{feff}⠃") fails NotBraille { line: 2, column: 1, char: '\u{feff}' }
+}
+
 test "any cells read back from their text" (lines: List<List<u8>>) {
   label = parse(lines.map(line => cells.to_text(line)).join("\n"))
   expect label.cells == lines.flat_map(line => line)
