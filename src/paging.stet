@@ -44,7 +44,13 @@ pub spec fn covers(pages: [Page], size: Int, width: Int) -> Bool {
 
 // A label with no cells has one page, which is blank.
 pub fn paginate(label: Label, width: Width) -> List<Page> {
+  claim never panics
+  claim terminates
   claim covers(result, label.cells.size, width)
+  claim every j in 0..result.size {
+    every i in 0..j { result[i].end <= result[j].start }
+  }
+
   claim every page in result { splits_no_short_word(label, width, page.end) }
   claim every page in result { is_on_one_line(label, page.start, page.end) }
   claim every page in result { is_full(label, width, page.start, page.end) }
@@ -56,6 +62,14 @@ pub fn paginate(label: Label, width: Width) -> List<Page> {
 
   var pages = List<Page>(), start = 0
   loop {
+    invariant pages.size <= start <= label.cells.size
+    invariant every page in pages { page.end <= start }
+    invariant every j in 0..pages.size {
+      every i in 0..j { pages[i].end <= pages[j].start }
+    }
+
+    decreases label.cells.size - start
+
     end = page_end(label, start, width)
     pages.push(Page { start, end })
     if end == label.cells.size { return pages }

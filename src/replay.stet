@@ -1,9 +1,11 @@
 // Runs a whole log through a session, and keeps what came of each event.
 import ./cells { Width }
+import ./encoder
 import ./events { Event }
 import ./labels { Label }
 import ./paging
 import ./sessions { Session }
+import ./visits { Visit, duty, next_visit, row, visit_after }
 
 pub data Replay { steps: List<Step>, ends_acknowledged: Bool }
 pub data Step { event: Event, outcome: Outcome }
@@ -24,12 +26,76 @@ pub fn every_page(label: Label, width: Width) -> List<Event> {
   log
 }
 
+// Whether this is what has to come of the event. `before` is none until the first greeting.
+spec fn is_right(label: Label, before: Visit?, event: Event, outcome: Outcome) -> Bool {
+  visit = before else return match event {
+    :hello(width) => rewrites(label, visits.first_visit(width), outcome)
+    else => outcome is :before_greeting
+  }
+
+  after = next_visit(label, visit, event)
+  match duty(label, visit, event) {
+    :rewrite => rewrites(label, after, outcome)
+    :turn(_) => outcome is :sent(update)
+      and names_page(label, after, update)
+      and encoder.is_shortest(update.frame, after.number, row(label, visit), row(label, after))
+    :take_answer => outcome is :acknowledged
+    :nothing => if event is :next | :previous {
+      outcome is :no_such_page
+    } else {
+      outcome is :not_awaited
+    }
+  }
+}
+
+spec fn rewrites(label: Label, visit: Visit, outcome: Outcome) -> Bool {
+  outcome is :sent(update)
+    and names_page(label, visit, update)
+    and encoder.is_rewrite(update.frame, visit.number, row(label, visit))
+}
+
+spec fn names_page(label: Label, visit: Visit, update: Update) -> Bool {
+  update.page == visit.page and update.page_count == paging.paginate(label, visit.width).size
+}
+
+// Each event has one step, in order, with the outcome that the events before it call for.
+spec fn follows(label: Label, log: [Event], steps: [Step]) -> Bool {
+  steps.size == log.size and every at, step in steps {
+    step.event == log[at] and is_right(label, visit_after(label, log[..at]), log[at], step.outcome)
+  }
+}
+
+spec fn visit_of(session: Session) -> Visit {
+  Visit {
+    width: session.width,
+    page: session.page,
+    number: session.number,
+    is_acknowledged: session.state == :acknowledged,
+  }
+}
+
 pub fn run(label: Label, log: [Event]) -> Replay {
+  claim succeeds == any event in log { event is :hello(_) }
+  claim if succeeds { follows(label, log, result.steps) }
+  claim if succeeds {
+    visit_after(label, log) is some(visit) and result.ends_acknowledged == visit.is_acknowledged
+  }
+
   var steps = List<Step>()
   for at, event in log {
+    invariant every earlier in log[..at] { earlier is not :hello(_) }
+    invariant visit_after(label, log[..at]) is none and follows(label, log[..at], steps)
+
     if event is :hello(width) {
       var session = Session.new(label, width)
-      for later in log[at..] {
+      for done, later in log[at..] {
+        invariant identical(session.label, label) and follows(label, log[..at + done], steps)
+        invariant if done == 0 {
+          visit_of(session) == Visit { width, page: 0, number: 0, is_acknowledged: false }
+        } else {
+          session.state != :unsent and visit_after(label, log[..at + done]) == visit_of(session)
+        }
+
         steps.push(Step { event: later, outcome: play(edit session, later) })
       }
 
@@ -43,6 +109,11 @@ pub fn run(label: Label, log: [Event]) -> Replay {
 }
 
 fn play(edit session: Session, event: Event) -> Outcome {
+  proved require session.state != :unsent or event is :hello(_)
+  claim identical(session.label, old session.label) and session.state != :unsent
+  claim visit_of(session) == next_visit(session.label, visit_of(old session), event)
+  claim is_right(session.label, visit_of(old session), event, result)
+
   state_before = session.state
   if session.handle(event) is some(frame) {
     return :sent(Update { frame, page: session.page, page_count: session.pages.size })

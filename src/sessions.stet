@@ -20,7 +20,7 @@ pub type State = unsent | sent | acknowledged
 
 pub fn Session.new(take label: Label, width: Width) -> Session {
   claim identical(result.label, old label) and result.width == width
-  claim result.page == 0 and result.state == :unsent
+  claim result.page == 0 and result.number == 0 and result.state == :unsent
 
   pages = paging.paginate(label, width)
   Session { label, width, pages }
