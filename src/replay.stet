@@ -59,7 +59,7 @@ spec fn names_page(label: Label, visit: Visit, update: Update) -> Bool {
 }
 
 // Each event has one step, in order, with the outcome that the events before it call for.
-spec fn follows(label: Label, log: [Event], steps: [Step]) -> Bool {
+pub spec fn follows(label: Label, log: [Event], steps: [Step]) -> Bool {
   steps.size == log.size and every at, step in steps {
     step.event == log[at] and is_right(label, visit_after(label, log[..at]), log[at], step.outcome)
   }

@@ -43,6 +43,8 @@ pub spec fn next_visit(label: Label, visit: Visit, event: Event) -> Visit {
 
 // It's none until the display has announced its width.
 pub spec fn visit_after(label: Label, log: [Event]) -> Visit? {
+  claim if result is some(visit) { 0 <= visit.page < paginate(label, visit.width).size }
+
   event = log.last() else return none
   if visit_after(label, log[..log.size - 1]) is some(visit) {
     return next_visit(label, visit, event)

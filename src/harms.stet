@@ -1,0 +1,77 @@
+// What must never happen to a visitor, over a whole log. These claims don't say how the encoder
+// should act, so they would catch a mistake in the rules of visits.stet too.
+import ./decoder { decode }
+import ./events { Event }
+import ./labels { Label }
+import ./replay { Step, follows }
+import ./visits { row, visit_after }
+
+pub spec data Display { pins: List<u8>, has_applied_latest: Bool }
+
+// A display that gets each step's frame in turn, except at the positions in `lost`. Its pins drop
+// when it greets or resets.
+pub spec fn display_after(steps: [Step], lost: Set<Int>) -> Display {
+  claim result.pins.size <= 255
+
+  step = steps.last() else return Display { pins: [], has_applied_latest: false }
+  before = display_after(steps[..steps.size - 1], lost)
+  pins = match step.event {
+    :hello(width) => repeated_byte(0, width)
+    :reset => repeated_byte(0, before.pins.size)
+    else => before.pins
+  }
+
+  :sent(update) = step.outcome else return Display { ..before, pins }
+  if not lost.has(steps.size - 1) and decode(pins, update.frame) is some(got) {
+    Display { pins: got.row, has_applied_latest: true }
+  } else {
+    Display { pins, has_applied_latest: false }
+  }
+}
+
+// An answer that names the latest update comes only after the display has applied it.
+pub spec fn answers_truly(steps: [Step], lost: Set<Int>) -> Bool {
+  every at, step in steps {
+    if step.outcome is :acknowledged { display_after(steps[..at], lost).has_applied_latest }
+  }
+}
+
+// If no frame is lost, the pins are the intended page after each event.
+pub proof fn frames_decode_in_order(label: Label, log: [Event], steps: [Step], done: Int) {
+  require follows(label, log, steps), 0 <= done <= log.size
+  claim if visit_after(label, log[..done]) is some(visit) {
+    display_after(steps[..done], Set()).pins == row(label, visit)
+  }
+
+  display_keeps_up(label, log, steps, Set(), done)
+}
+
+// Whichever frames are lost, a page that counts as acknowledged is the one on the pins.
+pub proof fn acknowledged_page_is_on_the_pins(
+  label: Label,
+  log: [Event],
+  steps: [Step],
+  lost: Set<Int>,
+  done: Int,
+) {
+  require follows(label, log, steps), answers_truly(steps, lost), 0 <= done <= log.size
+  claim if visit_after(label, log[..done]) is some(visit) and visit.is_acknowledged {
+    display_after(steps[..done], lost).pins == row(label, visit)
+  }
+
+  display_keeps_up(label, log, steps, lost, done)
+}
+
+proof fn display_keeps_up(label: Label, log: [Event], steps: [Step], lost: Set<Int>, done: Int) {
+  require follows(label, log, steps), 0 <= done <= log.size
+  require lost.is_empty() or answers_truly(steps, lost)
+
+  spec display = display_after(steps[..done], lost)
+  claim if visit_after(label, log[..done]) is some(visit) {
+    display.pins.size == visit.width
+      and (if visit.is_acknowledged or lost.is_empty() { display.has_applied_latest })
+      and if display.has_applied_latest { display.pins == row(label, visit) }
+  }
+
+  if done > 0 { display_keeps_up(label, log, steps, lost, done - 1) }
+}
