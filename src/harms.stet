@@ -3,8 +3,9 @@
 import ./decoder { decode }
 import ./events { Event }
 import ./labels { Label }
+import ./paging { paginate }
 import ./replay { Step, follows }
-import ./visits { row, visit_after }
+import ./visits { first_cell, row, visit_after }
 
 pub spec data Display { pins: List<u8>, has_applied_latest: Bool }
 
@@ -74,4 +75,24 @@ proof fn display_keeps_up(label: Label, log: [Event], steps: [Step], lost: Set<I
   }
 
   if done > 0 { display_keeps_up(label, log, steps, lost, done - 1) }
+}
+
+// Whether the display acknowledged a page with this cell, at some point in the first `done` events.
+pub spec fn was_shown(label: Label, log: [Event], done: Int, cell: Int) -> Bool {
+  any earlier in 0..min(done, log.size) + 1 {
+    visit_after(label, log[..earlier]) is some(visit)
+      and visit.is_acknowledged
+      and paginate(label, visit.width).get(visit.page) is some(page)
+      and page.start <= cell < page.end
+  }
+}
+
+// No buttons, resets or changes of width take a visitor past a cell that they weren't shown.
+pub proof fn no_cell_is_passed_unshown(label: Label, log: [Event], done: Int, cell: Int) {
+  require 0 <= done <= log.size
+  claim if visit_after(label, log[..done]) is some(visit) and 0 <= cell < first_cell(label, visit) {
+    was_shown(label, log, done, cell)
+  }
+
+  if done > 0 { no_cell_is_passed_unshown(label, log, done - 1, cell) }
 }

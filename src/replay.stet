@@ -19,10 +19,28 @@ pub NoGreeting is Shown {
   fn text(self) -> LogLine { "the display never announces its width, as in \"hello 20\"" }
 }
 
+spec fn ends_on(label: Label, log: [Event], width: Width, page: Int) -> Bool {
+  visit_after(label, log) is some(visit)
+    and visit.width == width
+    and visit.page == page
+    and visit.is_acknowledged
+}
+
 // The log of a visitor who reads the whole label, on a display that answers every update.
 pub fn every_page(label: Label, width: Width) -> List<Event> {
+  claim result.size == 2 * paging.paginate(label, width).size
+  claim every page in 0..result.size / 2 { ends_on(label, result[..2 * page + 2], width, page) }
+
   var log: List<Event> = [:hello(width), :ack(none)]
-  for _ in 1..paging.paginate(label, width).size { log.extend([:next, :ack(none)]) }
+  prove ends_on(label, log, width, 0) by { unfold visit_after(label, log) 3 }
+  for next in 1..paging.paginate(label, width).size {
+    invariant log.size == 2 * next and ends_on(label, log, width, next - 1)
+    invariant every page in 0..next { ends_on(label, log[..2 * page + 2], width, page) }
+
+    log.extend([:next, :ack(none)])
+    prove ends_on(label, log, width, next) by { unfold visit_after(label, log) 2 }
+  }
+
   log
 }
 
