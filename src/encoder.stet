@@ -4,6 +4,9 @@ import ./patching
 import ./protocol { changes, checksum, overhead, patch_tag, rewrite_tag }
 import ./wire
 
+// Two flags and a tag, and then a number, 255 cells and a checksum, if every one is escaped.
+pub const max_frame_size = 3 + 2 * (1 + 255 + 2)
+
 // Whether the frame is a rewrite that leaves this row, whatever the pins were.
 pub spec fn is_rewrite(sent: [u8], number: u8, row: [u8]) -> Bool {
   every pins: List<u8> {
@@ -27,6 +30,7 @@ pub spec fn updates(sent: [u8], number: u8, before: [u8], after: [u8]) -> Bool {
 // A frame that sets every pin, for when nothing is known about them.
 pub fn rewrite(number: u8, row: [u8]) -> List<u8> {
   claim is_rewrite(result, number, row)
+  claim if row.size <= 255 { result.size <= max_frame_size }
 
   frame(number, concat([[rewrite_tag], row]), row)
 }
@@ -35,7 +39,7 @@ pub fn rewrite(number: u8, row: [u8]) -> List<u8> {
 // doesn't depend on the pins.
 pub fn shortest(number: u8, before: [u8], after: [u8]) -> List<u8> {
   require before.size == after.size, after.size <= 255
-  claim is_shortest(result, number, before, after)
+  claim is_shortest(result, number, before, after) and result.size <= max_frame_size
 
   whole = rewrite(number, after)
   patch = frame(number, concat([[patch_tag], patching.cheapest_stretches(before, after)]), after)

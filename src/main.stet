@@ -1,4 +1,6 @@
 // The command: reads a label and a log, saves the frames and prints their preview.
+must not panic
+
 import cli
 import io
 import system

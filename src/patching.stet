@@ -62,9 +62,11 @@ fn best_steps(before: [u8], after: [u8]) -> List<Step> {
 }
 
 fn stretches_from(steps: [Step], before: [u8], after: [u8], at: Size) -> List<u8> {
-  proved require are_best_from(steps, before, after, 0) and at <= after.size
+  require at <= after.size <= 255
+  proved require are_best_from(steps, before, after, 0)
   claim patches(result, before, after, at)
   claim cost(result) == steps[at].cost
+  decreases after.size - at
 
   if at == after.size { return [] }
   count = steps[at].count

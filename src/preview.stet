@@ -2,16 +2,43 @@
 // they show what a display would.
 import ./cells
 import ./decoder { Decoded }
-import ./replay { Replay, Update }
+import ./encoder { max_frame_size }
+import ./replay { Outcome, Replay, Step, Update }
+import ./visits { row, visit_after }
+
+// Whether this is the update for the event at `at`, and its row is the page that's due then.
+spec fn is_due(played: Replay, at: Int, update: Update, decoded: Decoded) -> Bool {
+  played.steps.get(at)?.outcome == Outcome.sent(update)
+    and visit_after(played.label, played.log[..at + 1]) is some(visit)
+    and decoded.number == visit.number
+    and decoded.row == row(played.label, visit)
+}
+
+spec fn updates_in(steps: [Step]) -> Int { steps.count(step => step.outcome is :sent(_)) }
 
 pub fn write<E>(played: Replay, add: fn([u8]) fails E) {
+  // Each update is described once, in order, with the row of its page.
+  claim if succeeds { describe.calls.size == updates_in(played.steps) }
+  claim before describe(update, decoded) {
+    any at in 0..played.steps.size {
+      is_due(played, at, update, decoded) and describe.calls.size == updates_in(played.steps[..at])
+    }
+  }
+
   var pins = List<u8>(), update_count = 0, byte_count = 0
-  for step in played.steps {
+  for at, step in played.steps {
+    invariant 0 <= byte_count <= at * max_frame_size
+    invariant describe.calls.size == updates_in(played.steps[..at])
+    invariant if visit_after(played.label, played.log[..at]) is some(visit) {
+      pins == row(played.label, visit)
+    }
+
     add("{step.event}\n")
     if step.event is :hello(width) { pins = List.filled(width, cells.blank) }
     match step.outcome {
       :sent(update) => {
-        decoded = decoder.decode(pins, update.frame) else panic("the encoder's frames decode")
+        decoded = decoder.decode(pins, update.frame) else never
+        prove is_due(played, at, update, decoded)
         add(describe(update, decoded))
         pins = decoded.row
         update_count += 1

@@ -1,15 +1,23 @@
 // Runs a whole log through a session, and keeps what came of each event.
 import ./cells { Width }
-import ./encoder
+import ./encoder { max_frame_size }
 import ./events { Event }
 import ./labels { Label }
 import ./paging
 import ./sessions { Session }
 import ./visits { Visit, duty, next_visit, row, visit_after }
 
-pub data Replay { steps: List<Step>, ends_acknowledged: Bool }
+pub type Replay {
+  pub readonly label: ProofOnly<Label>,
+  pub readonly log: ProofOnly<List<Event>>,
+  pub readonly steps: List<Step>,
+  pub readonly ends_acknowledged: Bool,
+}
+  claim follows(@label, @log, @steps)
+  claim visit_after(@label, @log) is some(visit) and @ends_acknowledged == visit.is_acknowledged
+
 pub data Step { event: Event, outcome: Outcome }
-pub data Update { frame: List<u8>, page: Size, page_count: Size }
+pub data Update { frame: List<u8>, page: Size, page_count: Size } where frame.size <= max_frame_size
 
 pub type Outcome = sent(Update) | acknowledged | before_greeting | no_such_page | not_awaited
 
@@ -94,10 +102,7 @@ spec fn visit_of(session: Session) -> Visit {
 
 pub fn run(label: Label, log: [Event]) -> Replay {
   claim succeeds == any event in log { event is :hello(_) }
-  claim if succeeds { follows(label, log, result.steps) }
-  claim if succeeds {
-    visit_after(label, log) is some(visit) and result.ends_acknowledged == visit.is_acknowledged
-  }
+  claim if succeeds { identical(result.label, label) and result.log == log }
 
   var steps = List<Step>()
   for at, event in log {
@@ -117,7 +122,12 @@ pub fn run(label: Label, log: [Event]) -> Replay {
         steps.push(Step { event: later, outcome: play(edit session, later) })
       }
 
-      return Replay { steps, ends_acknowledged: session.state == :acknowledged }
+      return Replay {
+        label: proof_only(label),
+        log: proof_only(log),
+        steps,
+        ends_acknowledged: session.state == :acknowledged,
+      }
     }
 
     steps.push(Step { event, outcome: :before_greeting })

@@ -62,6 +62,8 @@ pub fn Session.handle(edit self, event: Event) -> List<u8>? {
     result is none
   }
 
+  claim if result is some(frame) { frame.size <= encoder.max_frame_size }
+
   // A button moves by one page, and only from a page that the visitor was shown.
   claim if @width == old @width {
     @page == match event {
