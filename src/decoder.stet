@@ -6,6 +6,8 @@ pub data Decoded { number: u8, is_rewrite: Bool, row: List<u8> }
 
 // Returns none for a frame that the display would refuse, and so not acknowledge.
 pub fn decode(pins: [u8], frame: [u8]) -> Decoded? {
+  claim if result is not none { wire.is_one_frame(frame) }
+
   // Every frame that's accepted pays for some change, so the cheapest change is the shortest frame.
   claim if result is some(got) {
     any change: List<u8> {

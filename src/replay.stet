@@ -1,11 +1,13 @@
 // Runs a whole log through a session, and keeps what came of each event.
 import ./cells { Width }
+import ./decoder
 import ./encoder { max_frame_size }
 import ./events { Event }
 import ./labels { Label }
 import ./paging
 import ./sessions { Session }
 import ./visits { Visit, duty, next_visit, row, visit_after }
+import ./wire
 
 pub type Replay {
   pub readonly label: ProofOnly<Label>,
@@ -151,12 +153,41 @@ fn play(edit session: Session, event: Event) -> Outcome {
   if event is :next | :previous { :no_such_page } else { :not_awaited }
 }
 
+spec fn sent_frames(steps: [Step]) -> [List<u8>] {
+  step = steps.last() else return []
+  earlier = sent_frames(steps[..steps.size - 1])
+  if step.outcome is :sent(update) { earlier + [update.frame] } else { earlier }
+}
+
+proof fn sends_whole_frames(label: Label, log: [Event], steps: [Step], done: Int) {
+  require follows(label, log, steps), 0 <= done <= steps.size
+  claim every frame in sent_frames(steps[..done]) { wire.is_one_frame(frame) }
+
+  if done == 0 { return }
+  sends_whole_frames(label, log, steps, done - 1)
+  if steps[done - 1].outcome is :sent(update) and visit_after(label, log[..done]) is some(visit) {
+    prove wire.is_one_frame(update.frame) by {
+      cases decoder.decode(row(label, visit), update.frame) is none
+    }
+  }
+}
+
 // All that goes down the serial line, in order.
 pub fn Replay.frames(self) -> List<u8> {
+  claim result == sent_frames(@steps).flat_map(frame => frame)
+
+  // A receiver finds just those frames, and nothing stops the line.
+  claim wire.frames_in(result) == sent_frames(@steps)
+  claim every byte in result { byte != 0x11 and byte != 0x13 }
+
   var bytes = List<u8>()
-  for step in @steps {
+  for at, step in @steps {
+    invariant bytes == sent_frames(@steps[..at]).flat_map(frame => frame)
+
     if step.outcome is :sent(update) { bytes.extend(update.frame) }
   }
 
+  proof sends_whole_frames(@label, @log, @steps, @steps.size)
+  proof wire.joined_frames_come_apart(sent_frames(@steps))
   bytes
 }

@@ -21,6 +21,7 @@ pub spec fn cost(payload: [u8]) -> Int { payload.sum(byte => byte_cost(byte)) }
 
 spec fn escaped(payload: [u8]) -> [u8] {
   claim result.size == cost(payload)
+  claim every byte in result { byte != flag and byte != xon and byte != xoff }
 
   first = payload.first() else return []
   (if is_reserved(first) { [escape, first ^ escaped_bit] } else { [first] }) + escaped(payload[1..])
@@ -29,6 +30,37 @@ spec fn escaped(payload: [u8]) -> [u8] {
 // Whether `bytes` is the frame that carries `payload`.
 pub spec fn carries(bytes: [u8], payload: [u8]) -> Bool {
   bytes == [flag] + escaped(payload) + [flag]
+}
+
+// A flag at each end, and between them nothing that could be taken for a flag or for flow control.
+pub spec fn is_one_frame(bytes: [u8]) -> Bool {
+  bytes.size >= 2
+    and bytes[0] == 0x7e
+    and bytes[bytes.size - 1] == 0x7e
+    and every at in 1..bytes.size - 1 { bytes[at] is not 0x7e | 0x11 | 0x13 }
+}
+
+// The frames that a receiver finds, if it cuts the line after every second flag.
+pub spec fn frames_in(line: [u8]) -> [List<u8>] {
+  decreases line.size
+
+  if line.size == 0 or line[0] != 0x7e { return [] }
+  inside_size = line[1..].find_where(byte => byte == 0x7e) else return []
+  [line[..inside_size + 2]] + frames_in(line[inside_size + 2..])
+}
+
+pub proof fn joined_frames_come_apart(frames: [List<u8>]) {
+  require every one in frames { is_one_frame(one) }
+
+  spec line = frames.flat_map(one => one)
+  claim frames_in(line) == frames
+  claim every byte in line { byte != 0x11 and byte != 0x13 }
+
+  if frames.size > 0 {
+    joined_frames_come_apart(frames[1..])
+    prove line == frames[0] + frames[1..].flat_map(one => one)
+    prove line[1..].find_where(byte => byte == 0x7e) == frames[0].size - 2
+  }
 }
 
 proof fn escaped_join(front: [u8], back: [u8]) {
@@ -53,6 +85,7 @@ pub fn frame(payload: [u8]) -> List<u8> {
 // Returns the payload, or none if the bytes aren't exactly one frame.
 pub fn unframe(bytes: [u8]) -> List<u8>? {
   claim if result is some(payload) { carries(bytes, payload) and bytes.size == cost(payload) + 2 }
+  claim if result is not none { is_one_frame(bytes) }
   claim every payload: List<u8> {
     if carries(bytes, payload) { result == payload }
   }
