@@ -1,3 +1,4 @@
+import random
 import ./decoder
 
 // The letters stand for cells. At a width of 8 the pages are "bell one", "bell two" and "end".
@@ -64,7 +65,13 @@ type Exhibit {
   session: Session,
   pins: List<u8>,
   frames: Deque<List<u8>> = Deque(),
-  answers: Deque<u8> = Deque(),
+  answers: Deque<Event> = Deque(),  // Greetings wait their turn here too, but aren't lost.
+}
+
+fn Exhibit.new(label: Label, width: Width) -> Exhibit {
+  var exhibit = Exhibit { session: Session.new(label, width), pins: List.filled(width, u8('?')) }
+  exhibit.tell(:hello(width))
+  exhibit
 }
 
 fn Exhibit.tell(edit self, event: Event) {
@@ -75,42 +82,110 @@ fn Exhibit.deliver_frame(edit self) {
   frame = @frames.pop_front() else return
   got = decoder.decode(@pins, frame) else return
   @pins = got.row
-  @answers.push_back(got.number)
+  @answers.push_back(:ack(got.number))
 }
 
 fn Exhibit.deliver_answer(edit self) {
-  if @answers.pop_front() is some(number) { @tell(:ack(number)) }
+  if @answers.pop_front() is some(answer) { @tell(answer) }
+}
+
+fn Exhibit.suffer(edit self, mishap: Mishap) {
+  match mishap {
+    :press_next => @tell(:next)
+    :press_previous => @tell(:previous)
+    :time_out => @tell(:timeout)
+    :deliver_frame => @deliver_frame()
+    :lose_frame => _ = @frames.pop_front()
+    :deliver_answer => @deliver_answer()
+    :lose_answer => if @answers.first() is some(:ack(_)) { _ = @answers.pop_front() }
+    :deliver_all => {
+      while not @frames.is_empty() { @deliver_frame() }
+      while not @answers.is_empty() { @deliver_answer() }
+    }
+    :scramble_and_reset => {
+      @pins = List.filled(@pins.size, u8('?'))
+      @tell(:reset)
+    }
+  }
 }
 
 test "on a bad line, an acknowledged page is on the pins and none is passed unshown" (
   mishaps: List<Mishap>,
 ) {
   pages = ["bell\0one", "bell\0two", "end\0\0\0\0\0"]
-  var exhibit = Exhibit { session: Session.new(bells(), 8), pins: List.filled(8, u8('?')) }
-  var shown = Set<Int>()
-  exhibit.tell(:hello(8))
+  var exhibit = Exhibit(bells(), 8), shown = Set<Int>()
   for mishap in mishaps {
-    match mishap {
-      :press_next => exhibit.tell(:next)
-      :press_previous => exhibit.tell(:previous)
-      :time_out => exhibit.tell(:timeout)
-      :deliver_frame => exhibit.deliver_frame()
-      :lose_frame => _ = exhibit.frames.pop_front()
-      :deliver_answer => exhibit.deliver_answer()
-      :lose_answer => _ = exhibit.answers.pop_front()
-      :deliver_all => {
-        while not exhibit.frames.is_empty() { exhibit.deliver_frame() }
-        while not exhibit.answers.is_empty() { exhibit.deliver_answer() }
-      }
-      :scramble_and_reset => {
-        exhibit.pins = List.filled(8, u8('?'))
-        exhibit.tell(:reset)
-      }
-    }
-
+    exhibit.suffer(mishap)
     page = exhibit.session.page
     if exhibit.session.state == :acknowledged { expect exhibit.pins == pages[page].bytes }
     if pages.find_where(row => row.bytes == exhibit.pins) is some(on_pins) { shown.add(on_pins) }
     for earlier in 0..page { expect shown.has(earlier) }
   }
+}
+
+// Another display is plugged in. The old one's frames and answers may still be on their way.
+fn Exhibit.swap_display(edit self, width: Width) {
+  @pins = List.filled(width, u8('?'))
+  @answers.push_back(:hello(width))
+}
+
+// Checks the pins, and marks the label's cells that are on them.
+fn Exhibit.check(self, edit shown: [Bool]) {
+  page = @session.pages[@session.page]
+  expect shown[..page.start].all(was_shown => was_shown)
+
+  var due = copy @session.label.cells[page.start..page.end]
+  due.grow_to(@session.width, 0)
+  is_greeting_on_its_way = @answers.any(answer => answer is :hello(_))
+  if @session.state == :acknowledged and not is_greeting_on_its_way { expect @pins == due }
+  if @pins == due {
+    for cell in page.start..page.end { shown[cell] = true }
+  }
+}
+
+// With so few kinds of cell, pages are often alike, and so are patched. Two kinds need escapes.
+fn random_label(edit rng: random.Rng) -> Label {
+  kinds: [u8; 6] = [0, 'a', 'a', 'a', 0x11, 0x7e]
+  var label = Label { cells: [], line_starts: Set() }
+  for at in 0..rng.below(80) {
+    if at == 0 or rng.below(15) == 0 { label.line_starts.add(at) }
+    label.cells.push(kinds[rng.below(6)])
+  }
+
+  label
+}
+
+fn random_width(edit rng: random.Rng) -> Width {
+  widths: [Width; 8] = [1, 2, 3, 5, 8, 12, 20, 255]
+  widths[rng.below(8)]
+}
+
+test "on a bad line with any label and changing displays, a visitor can read every cell" (
+  seed: u64,
+) {
+  var rng = random.new(seed)
+  label = random_label(edit rng)
+  var exhibit = Exhibit(label, random_width(edit rng)), shown = List.filled(label.cells.size, false)
+  for _ in 0..150 {
+    // A page only turns once it has got through, so those two steps come up most.
+    match rng.below(20) {
+      0 => exhibit.swap_display(random_width(edit rng))
+      1..=5 => exhibit.suffer(:deliver_all)
+      6..=9 => exhibit.suffer(:press_next)
+      else => exhibit.suffer(Mishap.all[rng.below(Mishap.all.size)])
+    }
+
+    exhibit.check(edit shown)
+  }
+
+  // Once the line is mended, one timeout is enough to recover, and each press turns a page.
+  for mishap in [Mishap.deliver_all, :time_out, :deliver_all] { exhibit.suffer(mishap) }
+  for page in exhibit.session.page..exhibit.session.pages.size {
+    expect exhibit.session.page == page and exhibit.session.state == :acknowledged
+    exhibit.check(edit shown)
+    exhibit.suffer(:press_next)
+    exhibit.suffer(:deliver_all)
+  }
+
+  expect shown.all(was_shown => was_shown)
 }
