@@ -39,7 +39,9 @@ input.
     7e  number  50  (position count cell...)...  checksum  7e    patch: stretches, left to right
 
 - A cell is one byte, with dot 1 as its lowest bit. Positions start at 0, and a count is at least 1.
-- Updates are numbered from 1, and 0 follows 255.
+- Updates are numbered from 1, and 0 follows 255. A number isn't used again while it could still be
+  answered: after 255 updates since the last acknowledged one (or 256 from the start), rewrites
+  repeat the latest number until that's answered.
 - Between the two flags, `7e`, `7d`, `11` and `13` are sent as `7d` and then the byte xor `20`.
 - The checksum is CRC-16/X-25, low byte first, of the number and then **the whole row that
   results**. If it doesn't match, the display keeps its pins and doesn't answer.
@@ -61,5 +63,4 @@ line starts one; that the checksum is the standard one and catches damage; and w
 on a line that loses and delays frames and answers. test/display.py checks the built program against
 a separate decoder. It hasn't been tried on a real display.
 
-The log is trusted: an `ack` with the latest number is taken to answer the latest update, and not
-the one 256 updates before it.
+The log is trusted to list what the display said in the order that it said it.

@@ -5,7 +5,7 @@ import ./events { Event }
 import ./labels { Label }
 import ./paging { paginate }
 import ./replay { Step, follows }
-import ./visits { first_cell, row, visit_after }
+import ./visits { Visit, duty, first_cell, row, visit_after }
 
 pub spec data Display { pins: List<u8>, has_applied_latest: Bool }
 
@@ -75,6 +75,41 @@ proof fn display_keeps_up(label: Label, log: [Event], steps: [Step], lost: Set<I
   }
 
   if done > 0 { display_keeps_up(label, log, steps, lost, done - 1) }
+}
+
+// Whether the events from `start` up to `end` keep the width, and none is taken as an answer.
+pub spec fn is_one_wait(label: Label, log: [Event], start: Int, end: Int) -> Bool {
+  0 <= start <= end <= log.size and every at in start..end {
+    visit_after(label, log[..at]) is some(visit)
+      and duty(label, visit, log[at]) != :take_answer
+      and if log[at] is :hello(width) { width == visit.width }
+  }
+}
+
+// However long the wait for an answer, one number never stands for two pages. So a late answer
+// can't acknowledge a page that it wasn't about.
+pub proof fn a_number_stands_for_one_page(label: Label, log: [Event], start: Int, end: Int) {
+  require is_one_wait(label, log, start, end)
+  claim if visit_after(label, log[..start]) is some(first)
+      and visit_after(label, log[..end]) is some(latest)
+      and first.number == latest.number {
+    row(label, first) == row(label, latest)
+  }
+
+  if visit_after(label, log[..start]) is some(first) {
+    numbers_count_up(label, log, start, end, first)
+  }
+}
+
+proof fn numbers_count_up(label: Label, log: [Event], start: Int, end: Int, first: Visit) {
+  require is_one_wait(label, log, start, end), visit_after(label, log[..start]) == first
+  claim visit_after(label, log[..end]) is some(latest)
+    and latest.width == first.width
+    and latest.numbers_in_use >= first.numbers_in_use
+    and latest.number == (first.number + latest.numbers_in_use - first.numbers_in_use) % 256
+    and if latest.numbers_in_use == first.numbers_in_use { latest.page == first.page }
+
+  if end > start { numbers_count_up(label, log, start, end - 1, first) }
 }
 
 // Whether the display acknowledged a page with this cell, at some point in the first `done` events.

@@ -10,17 +10,20 @@ pub type Session {
   pub readonly width: Width,
   pub readonly pages: List<Page>,
   pub readonly page: Size = 0,
-  pub readonly number: u8 = 0,  // of the latest update
+  pub readonly number: u8 = 0,            // of the latest update
+  pub readonly numbers_in_use: Size = 0,  // that an answer could still have, up to the latest
   pub readonly state: State = :unsent,
 }
   claim @pages == paging.paginate(@label, @width) and @page < @pages.size
+  claim @numbers_in_use <= 256
 
 // What has become of the current page.
 pub type State = unsent | sent | acknowledged
 
 pub fn Session.new(take label: Label, width: Width) -> Session {
   claim identical(result.label, old label) and result.width == width
-  claim result.page == 0 and result.number == 0 and result.state == :unsent
+  claim result.page == 0 and result.state == :unsent
+  claim result.number == 0 and result.numbers_in_use == 0
 
   pages = paging.paginate(label, width)
   Session { label, width, pages }
@@ -45,11 +48,16 @@ pub fn Session.handle(edit self, event: Event) -> List<u8>? {
 
   // A page is acknowledged only by an answer to the latest update, and never changes unsent.
   claim if result is none {
-    @row() == (old self).row()
-      and @number == old @number
-      and @state == if is_answer { :acknowledged } else { old @state }
+    @row() == (old self).row() and @state == if is_answer { :acknowledged } else { old @state }
   } else {
-    @number == old @number +% 1 and @state == :sent
+    @state == :sent
+  }
+
+  // Each update takes the next number, unless all of them are in use.
+  claim if result is not none and old @numbers_in_use < 256 {
+    @number == old @number +% 1 and @numbers_in_use == old @numbers_in_use + 1
+  } else {
+    @number == old @number and @numbers_in_use == if is_answer { 1 } else { old @numbers_in_use }
   }
 
   // A reset or a missing acknowledgment forces a rewrite. Any other frame turns the page from the
@@ -91,7 +99,11 @@ pub fn Session.handle(edit self, event: Event) -> List<u8>? {
     :previous => @turn_to(@page - 1)
     :timeout => none
     :ack(number) => {
-      if @state == :sent and (number else @number) == @number { @state = :acknowledged }
+      if @state == :sent and (number else @number) == @number {
+        @state = :acknowledged
+        @numbers_in_use = 1  // Answers keep their order, so no earlier one is still to come.
+      }
+
       none
     }
   }
@@ -118,7 +130,13 @@ fn Session.turn_to(edit self, page: Int) -> List<u8>? {
   encoder.shortest(@number, shown, @row())
 }
 
+// If the numbers came round while they're all in use, a late answer could pass for the answer to a
+// later page. So the last one is repeated, and the page isn't turned until that's answered.
 fn Session.begin_update(edit self) {
-  @number +%= 1
+  if @numbers_in_use < 256 {
+    @number +%= 1
+    @numbers_in_use += 1
+  }
+
   @state = :sent
 }

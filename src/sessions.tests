@@ -49,6 +49,13 @@ test "update numbers go from 255 to 0" {
   expect played("hello 8{", timeout".repeat(255)}, ack 0, next").last() == "P bell_two"
 }
 
+test "a number that could still be answered isn't used for another update" {
+  jammed = "hello 8, ack 1, next{", timeout".repeat(300)}"
+  expect played("{jammed}, ack {each(1..256)}, next").last() == "R bell_two"
+  expect played("{jammed}, ack 0, next").last() == "R end_____"
+  expect played("{jammed}, ack 0, previous, ack 1, next").last() == "P bell_two"
+}
+
 // What can happen on a bad line. The frames and the answers each keep their order.
 type Mishap =
   | press_next
@@ -103,6 +110,9 @@ fn Exhibit.suffer(edit self, mishap: Mishap) {
       while not @answers.is_empty() { @deliver_answer() }
     }
     :scramble_and_reset => {
+      // A reset may overtake earlier answers, which is worse than a real line. But not while a
+      // number is being repeated, since no program could tell them from answers to the rewrite.
+      while @session.numbers_in_use == 256 and not @answers.is_empty() { @deliver_answer() }
       @pins = List.filled(@pins.size, u8('?'))
       @tell(:reset)
     }
@@ -121,6 +131,31 @@ test "on a bad line, an acknowledged page is on the pins and none is passed unsh
     if pages.find_where(row => row.bytes == exhibit.pins) is some(on_pins) { shown.add(on_pins) }
     for earlier in 0..page { expect shown.has(earlier) }
   }
+}
+
+// The test above found this, in a long search.
+test "an answer that comes 256 updates late isn't taken for the latest" {
+  var exhibit = Exhibit(bells(), 8)
+  for _ in 0..252 { exhibit.suffer(:press_next) }
+  for mishap in [Mishap.deliver_frame, :scramble_and_reset] { exhibit.suffer(mishap) }
+  for _ in 0..3 { exhibit.suffer(:press_next) }
+  exhibit.suffer(:deliver_answer)
+  expect exhibit.session.state == :sent
+}
+
+test "a chattering button on a slow line skips no page" {
+  var exhibit = Exhibit(bells(), 8), shown = List.filled(bells().cells.size, false)
+  for _ in 0..each(255, 256, 257, 512) { exhibit.suffer(:press_next) }
+
+  // The backlog never clears, so each page takes up to 768 presses to get through.
+  for _ in 0..2000 {
+    for mishap in [Mishap.deliver_frame, :deliver_answer, :press_next] {
+      exhibit.suffer(mishap)
+      exhibit.check(edit shown)
+    }
+  }
+
+  expect shown.all(was_shown => was_shown)
 }
 
 // Another display is plugged in. The old one's frames and answers may still be on their way.

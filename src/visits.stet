@@ -6,7 +6,13 @@ import ./labels { Label }
 import ./paging { paginate }
 
 // The latest update since the display's first greeting.
-pub spec data Visit { width: Width, page: Int, number: u8, is_acknowledged: Bool }
+pub spec data Visit {
+  width: Width,
+  page: Int,
+  number: u8,
+  numbers_in_use: Int,
+  is_acknowledged: Bool,
+}
 
 pub spec type Duty = rewrite | turn(Int) | take_answer | nothing
 
@@ -24,11 +30,13 @@ pub spec fn duty(label: Label, visit: Visit, event: Event) -> Duty {
 }
 
 pub spec fn first_visit(width: Width) -> Visit {
-  Visit { width, page: 0, number: 1, is_acknowledged: false }
+  Visit { width, page: 0, number: 1, numbers_in_use: 1, is_acknowledged: false }
 }
 
 pub spec fn next_visit(label: Label, visit: Visit, event: Event) -> Visit {
-  sent = Visit { ..visit, number: visit.number +% 1, is_acknowledged: false }
+  number = if visit.numbers_in_use < 256 { visit.number +% 1 } else { visit.number }
+  numbers_in_use = min(visit.numbers_in_use + 1, 256)
+  sent = Visit { ..visit, number, numbers_in_use, is_acknowledged: false }
   if event is :hello(width) and width != visit.width {
     return Visit { ..sent, width, page: page_with(label, width, first_cell(label, visit)) }
   }
@@ -36,7 +44,7 @@ pub spec fn next_visit(label: Label, visit: Visit, event: Event) -> Visit {
   match duty(label, visit, event) {
     :rewrite => sent
     :turn(page) => Visit { ..sent, page }
-    :take_answer => Visit { ..visit, is_acknowledged: true }
+    :take_answer => Visit { ..visit, numbers_in_use: 1, is_acknowledged: true }
     :nothing => visit
   }
 }
@@ -44,6 +52,9 @@ pub spec fn next_visit(label: Label, visit: Visit, event: Event) -> Visit {
 // It's none until the display has announced its width.
 pub spec fn visit_after(label: Label, log: [Event]) -> Visit? {
   claim if result is some(visit) { 0 <= visit.page < paginate(label, visit.width).size }
+  claim if result is some(visit) {
+    1 <= visit.numbers_in_use <= if visit.is_acknowledged { 1 } else { 256 }
+  }
 
   event = log.last() else return none
   if visit_after(label, log[..log.size - 1]) is some(visit) {
