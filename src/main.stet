@@ -47,6 +47,20 @@ fn would_overwrite_input(options: Options) -> Bool {
 }
 
 fn run(options: Options) {
+  // Nothing is saved or previewed until the whole of the label and the log has been accepted.
+  claim before io.save_or_print(_, _) {
+    would_overwrite_input returned false and replay.run returned _
+  }
+
+  claim before io.with_stdout(_) { replay.run returned _ }
+  claim before replay.run(label, log) {
+    (last read_label returned read and identical(read, label))
+      and ((last read_log returned logged and logged == log)
+        or (last replay.every_page returned tour and tour == log))
+  }
+
+  claim never uses files except [files.read, io.save_or_print]
+
   if would_overwrite_input(options) { fail cli.invalid("braille", "--out is one of the inputs") }
   label = read_label(options.label.path())
   log = if options.width is some(width) {
