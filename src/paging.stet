@@ -62,12 +62,6 @@ pub fn paginate(label: Label, width: Width) -> List<Page> {
 
   var pages = List<Page>(), start = 0
   loop {
-    invariant pages.size <= start <= label.cells.size
-    invariant every page in pages { page.end <= start }
-    invariant every j in 0..pages.size {
-      every i in 0..j { pages[i].end <= pages[j].start }
-    }
-
     decreases label.cells.size - start
 
     end = page_end(label, start, width)

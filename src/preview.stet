@@ -27,6 +27,7 @@ pub fn write<E>(played: Replay, add: fn([u8]) fails E) {
 
   var pins = List<u8>(), update_count = 0, byte_count = 0
   for at, step in played.steps {
+    // This is why the count of bytes can't overflow.
     invariant 0 <= byte_count <= at * max_frame_size
     invariant describe.calls.size == updates_in(played.steps[..at])
     invariant if visit_after(played.label, played.log[..at]) is some(visit) {

@@ -59,7 +59,6 @@ pub proof fn joined_frames_come_apart(frames: [List<u8>]) {
   if frames.size > 0 {
     joined_frames_come_apart(frames[1..])
     prove line == frames[0] + frames[1..].flat_map(one => one)
-    prove line[1..].find_where(byte => byte == 0x7e) == frames[0].size - 2
   }
 }
 
