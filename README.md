@@ -47,20 +47,43 @@ input.
   results**. If it doesn't match, the display keeps its pins and doesn't answer.
 
 ## What's proved, and what's tested
-Proved, for every label, width and event:
-- The pages hold every cell once, in order, and never split a word that fits on a row.
-- Each update decodes to its page, blank to the end of the row. A page turn does so from the
-  acknowledged row, and a rewrite from any pins.
-- A greeting, a reset or a missing acknowledgment always sends a rewrite.
+Proved, for every label and width:
+- Reading a label keeps every cell of its text, in order, and where each line starts. It refuses
+  just those texts with a line that holds anything else.
+- The pages hold every cell once, in order, and never split a word that fits on a row. Each line
+  starts a page, and no page could hold more.
+
+Proved, for every list of events:
+- Each event is played once, in order, as the table above says. A list is refused only if it has no
+  greeting. A greeting, a reset or a missing acknowledgment always sends a rewrite, which works from
+  any pins.
 - A button moves by one page, and only from an acknowledged one. A new width goes to the page that
-  has the first cell of the current one.
-- No frame that the decoder accepts could make a page turn in fewer bytes, escapes included.
-- No flag or flow-control byte appears inside a frame.
+  has the first cell of the current one. Nothing takes a visitor past a cell that wasn't on an
+  acknowledged page, and `--width` goes through every page in turn.
+- The frames decode in order to the intended pages, blank to the end of the row. The preview decodes
+  each of them once, in order, to that same row.
+- Whichever frames are lost, an acknowledged page is the one on the pins. That's for a display that
+  answers only what it has applied, and frames that arrive before the next event or never.
+- During one wait for an answer, at one width, an update's number never stands for two pages.
+- No frame with the same number that the decoder accepts could make a page turn in fewer bytes,
+  escapes included.
+- The bytes to be saved are those frames, end to end. They come apart at the flags into the same
+  frames, and hold no flow-control byte.
 
-Only tested: that the command never crashes; reading the label and the log, passing the events on in
-order, the preview's text and the saved file; that pages are as full as they can be and that each
-line starts one; that the checksum is the standard one and catches damage; and whole conversations
-on a line that loses and delays frames and answers. test/display.py checks the built program against
-a separate decoder. It hasn't been tried on a real display.
+Proved of the command: it plays the label and the events that it read, and saves and previews nothing
+until both are accepted. It never crashes, unless memory runs out.
 
-The log is trusted to list what the display said in the order that it said it.
+Only tested:
+- Reading the log's text into events, the preview's text, and that the file gets those bytes, whole
+  or not at all, and is never one of the inputs.
+- That the checksum is the standard one and catches damage, and that a tie goes to the rewrite.
+- That the decoder in the proofs follows "The frames" above. test/display.py checks the built
+  program against a separate display, on a long label and a long log.
+- Whole conversations on a line that delays frames and answers as well as losing them, with resets
+  and changes of width, and that the visitor can read on once the line is mended.
+
+The log is trusted to list what the display said in the order that it said it, and a bare `ack` to
+answer the latest update. NOTES.md has the one known way for a numbered answer to be mistaken. The
+command hasn't been tried on a real display.
+
+src/visits.stet says what a log calls for, and src/harms.stet what must never happen to a visitor.
