@@ -164,6 +164,24 @@ fn Exhibit.swap_display(edit self, width: Width) {
   @answers.push_back(:hello(width))
 }
 
+test "a late answer isn't taken for another page after the width changes and changes back" {
+  var exhibit = Exhibit(bells(), 5)
+  for mishap in [Mishap.deliver_all, :press_next, :lose_frame] { exhibit.suffer(mishap) }
+  for _ in 0..300 {
+    for mishap in [Mishap.time_out, :lose_frame] { exhibit.suffer(mishap) }
+  }
+
+  exhibit.suffer(:time_out)  // This frame is slow, and arrives after both greetings.
+  for width in [8, 5] {
+    exhibit.swap_display(width)
+    exhibit.suffer(:deliver_answer)
+  }
+
+  for mishap in [Mishap.deliver_frame, :deliver_answer] { exhibit.suffer(mishap) }
+  expect exhibit.session.state == :acknowledged and exhibit.pins == "one\0\0".bytes
+  expect exhibit.session.row() == exhibit.pins
+}
+
 // Checks the pins, and marks the label's cells that are on them.
 fn Exhibit.check(self, edit shown: [Bool]) {
   page = @session.pages[@session.page]
