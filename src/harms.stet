@@ -112,6 +112,42 @@ proof fn numbers_count_up(label: Label, log: [Event], start: Int, end: Int, firs
   if end > start { numbers_count_up(label, log, start, end - 1, first) }
 }
 
+// A line that may delay or lose any frame or answer, but keeps their order. When the display says
+// event `at`, the last frame to have reached it was the latest one after `reached[at]` events. An
+// answer names that update, which was made for the display's width. A bare one is never late.
+pub spec fn answers_in_order(label: Label, log: [Event], reached: [Int]) -> Bool {
+  reached.size == log.size
+    and every at in 0..log.size { 0 <= reached[at] <= at }
+    and every at in 1..log.size { reached[at - 1] <= reached[at] }
+    and every at in 0..log.size {
+      if log[at] is :ack(number) and visit_after(label, log[..at]) is some(latest) {
+        visit_after(label, log[..reached[at]]) is some(answered)
+          and answered.width == latest.width
+          and if number is some(named) { named == answered.number } else { reached[at] == at }
+      }
+    }
+}
+
+// However late an answer is, and whatever has happened since, the only page that it can acknowledge
+// is the one that the display answered.
+pub proof fn only_an_answered_page_is_acknowledged(
+  label: Label,
+  log: [Event],
+  reached: [Int],
+  at: Int,
+) {
+  require answers_in_order(label, log, reached), 0 <= at < log.size
+  claim if visit_after(label, log[..at]) is some(before)
+      and visit_after(label, log[..at + 1]) is some(after)
+      and after.is_acknowledged
+      and not before.is_acknowledged {
+    log[at] is :ack(_)
+      and visit_after(label, log[..reached[at]]) is some(answered)
+      and answered.width == after.width
+      and answered.page == after.page
+  }
+}
+
 // Whether the display acknowledged a page with this cell, at some point in the first `done` events.
 pub spec fn was_shown(label: Label, log: [Event], done: Int, cell: Int) -> Bool {
   any earlier in 0..min(done, log.size) + 1 {

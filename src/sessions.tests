@@ -242,3 +242,34 @@ test "on a bad line with any label and changing displays, a visitor can read eve
 
   expect shown.all(was_shown => was_shown)
 }
+
+test "once a number is repeated, an acknowledged page is still on the pins, whatever displays come" (
+  seed: u64,
+) {
+  var rng = random.new(seed)
+  label = random_label(edit rng)
+  widths = [random_width(edit rng), random_width(edit rng)]
+  var exhibit = Exhibit(label, widths[0]), shown = List.filled(label.cells.size, false)
+  for _ in 0..4 {
+    for _ in 0..rng.below(4) {
+      exhibit.suffer(:deliver_all)
+      exhibit.check(edit shown)
+      exhibit.suffer(:press_next)
+    }
+
+    // A silence uses up the numbers, or nearly. Then the frames are slower than the greetings.
+    for _ in 0..250 + rng.below(20) {
+      for mishap in [Mishap.lose_frame, :time_out] { exhibit.suffer(mishap) }
+    }
+
+    for _ in 0..30 {
+      match rng.below(10) {
+        0..=2 => exhibit.swap_display(widths[rng.below(2)])
+        3..=6 => exhibit.suffer(:deliver_answer)
+        else => exhibit.suffer(Mishap.all[rng.below(Mishap.all.size)])
+      }
+
+      exhibit.check(edit shown)
+    }
+  }
+}
