@@ -10,9 +10,9 @@
   in the last cell, the next page starts with a blank, and is only that blank if the next word is
   exactly as wide as the row.
 - **Is one byte enough for an update's number?** Here the last number is repeated once all 256 could
-  still be answered, so that a late answer can't pass for a later page's. That leaves one gap: if the
-  width then changes and changes back while a frame is still on its way, one number can stand for
-  two pages. A wider number would close it, but change the frames.
+  still be answered, so that a late answer can't pass for a later page's. That relies on the display's
+  answers, resets and greetings arriving in the order that it said them. A wider number would put
+  that off for longer, but change the frames.
 
 ## Rules that must always hold
 1. Once the display acknowledges an update, its pins are exactly the page, blank to the end of the
@@ -23,7 +23,7 @@
 4. A word that fits on one row is never split.
 5. No update takes more bytes on the line than it has to, escapes included.
 6. No cell can be mistaken for the edge of a frame, or for flow control.
-7. A late answer is never taken for the answer to another page, apart from the gap above.
+7. A late answer is never taken for the answer to another page.
 
 ## Other rules
 - Events before the first greeting are ignored, and a log with no greeting is refused.

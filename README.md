@@ -33,6 +33,9 @@ input.
 | `timeout` | No answer came in time. If one was due, the row is rewritten. |
 | `reset` | The display lost its pins. The row is rewritten. |
 
+A new width keeps the visitor's place. It goes to the page that has the first cell of the page that
+was last turned to or acknowledged.
+
 ## The frames
 
     7e  number  52  cell...                      checksum  7e    rewrite: every cell of the row
@@ -57,14 +60,16 @@ Proved, for every list of events:
 - Each event is played once, in order, as the table above says. A list is refused only if it has no
   greeting. A greeting, a reset or a missing acknowledgment always sends a rewrite, which works from
   any pins.
-- A button moves by one page, and only from an acknowledged one. A new width goes to the page that
-  has the first cell of the current one. Nothing takes a visitor past a cell that wasn't on an
-  acknowledged page, and `--width` goes through every page in turn.
+- A button moves by one page, and only from an acknowledged one. A new width keeps the visitor's
+  place. Nothing takes a visitor past a cell that wasn't on an acknowledged page, and `--width` goes
+  through every page in turn.
 - The frames decode in order to the intended pages, blank to the end of the row. The preview decodes
   each of them once, in order, to that same row.
 - Whichever frames are lost, an acknowledged page is the one on the pins. That's for a display that
   answers only what it has applied, and frames that arrive before the next event or never.
-- During one wait for an answer, at one width, an update's number never stands for two pages.
+- During one wait for an answer, an update's number never stands for two pages of the same width.
+- However late an answer is, it can only acknowledge the page that the display answered. That's for a
+  line that keeps frames and answers in order, and a display that answers only frames of its width.
 - No frame with the same number that the decoder accepts could make a page turn in fewer bytes,
   escapes included.
 - The bytes to be saved are those frames, end to end. They come apart at the flags into the same
@@ -83,7 +88,6 @@ Only tested:
   and changes of width, and that the visitor can read on once the line is mended.
 
 The log is trusted to list what the display said in the order that it said it, and a bare `ack` to
-answer the latest update. NOTES.md has the one known way for a numbered answer to be mistaken. The
-command hasn't been tried on a real display.
+answer the latest update. The command hasn't been tried on a real display.
 
 src/visits.stet says what a log calls for, and src/harms.stet what must never happen to a visitor.

@@ -5,7 +5,7 @@ import ./events { Event }
 import ./labels { Label }
 import ./paging { paginate }
 import ./replay { Step, follows }
-import ./visits { Visit, duty, first_cell, row, visit_after }
+import ./visits { Visit, duty, first_cell, next_visit, page_with, row, visit_after }
 
 pub spec data Display { pins: List<u8>, has_applied_latest: Bool }
 
@@ -77,37 +77,36 @@ proof fn display_keeps_up(label: Label, log: [Event], steps: [Step], lost: Set<I
   if done > 0 { display_keeps_up(label, log, steps, lost, done - 1) }
 }
 
-// Whether the events from `start` up to `end` keep the width, and none is taken as an answer.
+// Whether none of the events from `start` up to `end` is taken as an answer.
 pub spec fn is_one_wait(label: Label, log: [Event], start: Int, end: Int) -> Bool {
   0 <= start <= end <= log.size and every at in start..end {
-    visit_after(label, log[..at]) is some(visit)
-      and duty(label, visit, log[at]) != :take_answer
-      and if log[at] is :hello(width) { width == visit.width }
+    visit_after(label, log[..at]) is some(visit) and duty(label, visit, log[at]) != :take_answer
   }
 }
 
-// However long the wait for an answer, one number never stands for two pages. So a late answer
-// can't acknowledge a page that it wasn't about.
+// However long the wait for an answer, one number never stands for two pages of the same width.
 pub proof fn a_number_stands_for_one_page(label: Label, log: [Event], start: Int, end: Int) {
   require is_one_wait(label, log, start, end)
   claim if visit_after(label, log[..start]) is some(first)
       and visit_after(label, log[..end]) is some(latest)
-      and first.number == latest.number {
+      and first.number == latest.number
+      and first.width == latest.width {
     row(label, first) == row(label, latest)
   }
 
   if visit_after(label, log[..start]) is some(first) {
     numbers_count_up(label, log, start, end, first)
+    page_has_the_place(label, log, start)
+    page_has_the_place(label, log, end)
   }
 }
 
 proof fn numbers_count_up(label: Label, log: [Event], start: Int, end: Int, first: Visit) {
   require is_one_wait(label, log, start, end), visit_after(label, log[..start]) == first
   claim visit_after(label, log[..end]) is some(latest)
-    and latest.width == first.width
     and latest.numbers_in_use >= first.numbers_in_use
     and latest.number == (first.number + latest.numbers_in_use - first.numbers_in_use) % 256
-    and if latest.numbers_in_use == first.numbers_in_use { latest.page == first.page }
+    and if latest.numbers_in_use == first.numbers_in_use { latest.place == first.place }
 
   if end > start { numbers_count_up(label, log, start, end - 1, first) }
 }
@@ -146,6 +145,75 @@ pub proof fn only_an_answered_page_is_acknowledged(
       and answered.width == after.width
       and answered.page == after.page
   }
+
+  answers_name_numbers_in_use(label, log, reached, at)
+  number_follows_count(label, log, reached[at])
+  number_follows_count(label, log, at)
+  one_number_has_one_place(label, log, reached[at], at)
+  page_has_the_place(label, log, reached[at])
+  page_has_the_place(label, log, at)
+}
+
+// How often the update number has moved on in the first `done` events.
+spec fn renumberings(label: Label, log: [Event], done: Int) -> Int {
+  claim result >= 0
+
+  if not (0 < done <= log.size) { return 0 }
+  before = visit_after(label, log[..done - 1]) else return 0
+  renumberings(label, log, done - 1)
+    + if next_visit(label, before, log[done - 1]).number == before.number { 0 } else { 1 }
+}
+
+proof fn number_follows_count(label: Label, log: [Event], done: Int) {
+  require 0 <= done <= log.size
+  claim if visit_after(label, log[..done]) is some(visit) {
+    visit.number == (1 + renumberings(label, log, done)) % 256
+  } else {
+    renumberings(label, log, done) == 0
+  }
+
+  if done > 0 { number_follows_count(label, log, done - 1) }
+}
+
+proof fn one_number_has_one_place(label: Label, log: [Event], start: Int, end: Int) {
+  require 0 <= start <= end <= log.size
+  claim renumberings(label, log, start) <= renumberings(label, log, end)
+  claim if visit_after(label, log[..start]) is some(first) {
+    visit_after(label, log[..end]) is some(latest)
+      and if renumberings(label, log, start) == renumberings(label, log, end)
+          and not latest.is_acknowledged {
+            latest.place == first.place
+          }
+  }
+
+  number_follows_count(label, log, start)
+  number_follows_count(label, log, end)
+  if end > start { one_number_has_one_place(label, log, start, end - 1) }
+}
+
+// The display is never further behind than the numbers in use allow.
+proof fn answers_name_numbers_in_use(label: Label, log: [Event], reached: [Int], at: Int) {
+  require answers_in_order(label, log, reached), 0 <= at < log.size
+  claim if visit_after(label, log[..at]) is some(visit) {
+    renumberings(label, log, at) - renumberings(label, log, reached[at]) < visit.numbers_in_use
+  }
+
+  if at == 0 { return }
+  answers_name_numbers_in_use(label, log, reached, at - 1)
+  one_number_has_one_place(label, log, reached[at - 1], reached[at])
+  one_number_has_one_place(label, log, reached[at - 1], at - 1)
+  number_follows_count(label, log, reached[at - 1])
+  number_follows_count(label, log, at - 1)
+}
+
+proof fn page_has_the_place(label: Label, log: [Event], done: Int) {
+  require 0 <= done <= log.size
+  claim if visit_after(label, log[..done]) is some(visit) {
+    0 <= visit.place < max(label.cells.size, 1)
+      and visit.page == page_with(label, visit.width, visit.place)
+  }
+
+  if done > 0 { page_has_the_place(label, log, done - 1) }
 }
 
 // Whether the display acknowledged a page with this cell, at some point in the first `done` events.
@@ -165,5 +233,17 @@ pub proof fn no_cell_is_passed_unshown(label: Label, log: [Event], done: Int, ce
     was_shown(label, log, done, cell)
   }
 
-  if done > 0 { no_cell_is_passed_unshown(label, log, done - 1, cell) }
+  page_has_the_place(label, log, done)
+  all_before_the_place_was_shown(label, log, done, cell)
+}
+
+proof fn all_before_the_place_was_shown(label: Label, log: [Event], done: Int, cell: Int) {
+  require 0 <= done <= log.size
+  claim if visit_after(label, log[..done]) is some(visit) and 0 <= cell < visit.place {
+    was_shown(label, log, done, cell)
+  }
+
+  if done == 0 { return }
+  page_has_the_place(label, log, done - 1)
+  all_before_the_place_was_shown(label, log, done - 1, cell)
 }

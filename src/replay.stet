@@ -96,6 +96,7 @@ spec fn visit_of(session: Session) -> Visit {
   Visit {
     width: session.width,
     page: session.page,
+    place: session.place,
     number: session.number,
     numbers_in_use: session.numbers_in_use,
     is_acknowledged: session.state == :acknowledged,
@@ -115,8 +116,14 @@ pub fn run(label: Label, log: [Event]) -> Replay {
       for done, later in log[at..] {
         invariant identical(session.label, label) and follows(label, log[..at + done], steps)
         invariant if done == 0 {
-          visit_of(session)
-            == Visit { width, page: 0, number: 0, numbers_in_use: 0, is_acknowledged: false }
+          visit_of(session) == Visit {
+            width,
+            page: 0,
+            place: 0,
+            number: 0,
+            numbers_in_use: 0,
+            is_acknowledged: false,
+          }
         } else {
           session.state != :unsent and visit_after(label, log[..at + done]) == visit_of(session)
         }

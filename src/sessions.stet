@@ -10,11 +10,13 @@ pub type Session {
   pub readonly width: Width,
   pub readonly pages: List<Page>,
   pub readonly page: Size = 0,
+  pub readonly place: Size = 0,           // where the page last turned to or acknowledged starts
   pub readonly number: u8 = 0,            // of the latest update
   pub readonly numbers_in_use: Size = 0,  // that an answer could still have, up to the latest
   pub readonly state: State = :unsent,
 }
   claim @pages == paging.paginate(@label, @width) and @page < @pages.size
+  claim @pages[@page].start <= @place < max(@pages[@page].end, 1)
   claim @numbers_in_use <= 256
 
 // What has become of the current page.
@@ -22,7 +24,7 @@ pub type State = unsent | sent | acknowledged
 
 pub fn Session.new(take label: Label, width: Width) -> Session {
   claim identical(result.label, old label) and result.width == width
-  claim result.page == 0 and result.state == :unsent
+  claim result.page == 0 and result.place == 0 and result.state == :unsent
   claim result.number == 0 and result.numbers_in_use == 0
 
   pages = paging.paginate(label, width)
@@ -44,7 +46,6 @@ pub fn Session.handle(edit self, event: Event) -> List<u8>? {
   spec may_turn = is_button and was_acknowledged
   spec is_ack_missing = not was_acknowledged and (is_button or event is :timeout)
   spec is_answer = old @state == :sent and (event == :ack(none) or event == :ack(old @number))
-  spec place = (old @pages)[old @page].start
 
   // A page is acknowledged only by an answer to the latest update, and never changes unsent.
   claim if result is none {
@@ -81,12 +82,11 @@ pub fn Session.handle(edit self, event: Event) -> List<u8>? {
     }
   }
 
-  // A new width keeps the visitor's place.
+  // A new width keeps the visitor's place, which is always on the current page.
   claim identical(@label, old @label)
   claim @width == if event is :hello(width) { width } else { old @width }
-  claim if @width != old @width and @label.cells.size > 0 {
-    @pages[@page].start <= place < @pages[@page].end
-  }
+  claim @place
+    == if is_answer or (may_turn and @page != old @page) { @pages[@page].start } else { old @place }
 
   match event {
     :hello(width) => {
@@ -101,6 +101,7 @@ pub fn Session.handle(edit self, event: Event) -> List<u8>? {
     :ack(number) => {
       if @state == :sent and (number else @number) == @number {
         @state = :acknowledged
+        @place = @pages[@page].start
         @numbers_in_use = 1  // Answers keep their order, so no earlier one is still to come.
       }
 
@@ -109,12 +110,12 @@ pub fn Session.handle(edit self, event: Event) -> List<u8>? {
   }
 }
 
-// Pages the label again, and moves to the page that has the first cell of the current one.
+// Pages the label again, and moves to the page that has the visitor's place. That stays put while
+// an answer is awaited, so a repeated number stands for just one page at each width.
 fn Session.resize(edit self, width: Width) {
-  place = @pages[@page].start
   @width = width
   @pages = paging.paginate(@label, width)
-  @page = @pages.find_last_where(page => page.start <= place) else panic("a page starts at 0")
+  @page = @pages.find_last_where(page => page.start <= @place) else panic("a page starts at 0")
 }
 
 fn Session.rewrite(edit self) -> List<u8> {
@@ -126,6 +127,7 @@ fn Session.turn_to(edit self, page: Int) -> List<u8>? {
   if not (0 <= page < @pages.size) { return none }
   shown = @row()
   @page = page
+  @place = @pages[page].start
   @begin_update()
   encoder.shortest(@number, shown, @row())
 }

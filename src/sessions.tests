@@ -45,6 +45,12 @@ test "a new width keeps the place" {
     == ["R bell_one", "P bell_two", "R bell_", "R two__", "R bell_two____"]
 }
 
+test "the place moves only to a page that's turned to or acknowledged" {
+  on_one = "hello 5, ack, next{each("", ", ack")}"
+  expect played("{on_one}, hello 8, hello 5").last() == "R one__"
+  expect played("{on_one}, hello 8, ack, hello 5").last() == "R bell_"
+}
+
 test "update numbers go from 255 to 0" {
   expect played("hello 8{", timeout".repeat(255)}, ack 0, next").last() == "P bell_two"
 }

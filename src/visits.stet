@@ -9,6 +9,7 @@ import ./paging { paginate }
 pub spec data Visit {
   width: Width,
   page: Int,
+  place: Int,  // the cell that a new width keeps on the row
   number: u8,
   numbers_in_use: Int,
   is_acknowledged: Bool,
@@ -30,7 +31,7 @@ pub spec fn duty(label: Label, visit: Visit, event: Event) -> Duty {
 }
 
 pub spec fn first_visit(width: Width) -> Visit {
-  Visit { width, page: 0, number: 1, numbers_in_use: 1, is_acknowledged: false }
+  Visit { width, page: 0, place: 0, number: 1, numbers_in_use: 1, is_acknowledged: false }
 }
 
 pub spec fn next_visit(label: Label, visit: Visit, event: Event) -> Visit {
@@ -38,13 +39,18 @@ pub spec fn next_visit(label: Label, visit: Visit, event: Event) -> Visit {
   numbers_in_use = min(visit.numbers_in_use + 1, 256)
   sent = Visit { ..visit, number, numbers_in_use, is_acknowledged: false }
   if event is :hello(width) and width != visit.width {
-    return Visit { ..sent, width, page: page_with(label, width, first_cell(label, visit)) }
+    return Visit { ..sent, width, page: page_with(label, width, visit.place) }
   }
 
   match duty(label, visit, event) {
     :rewrite => sent
-    :turn(page) => Visit { ..sent, page }
-    :take_answer => Visit { ..visit, numbers_in_use: 1, is_acknowledged: true }
+    :turn(page) => Visit { ..sent, page, place: first_cell(label, Visit { ..visit, page }) }
+    :take_answer => Visit {
+      ..visit,
+      place: first_cell(label, visit),
+      numbers_in_use: 1,
+      is_acknowledged: true,
+    }
     :nothing => visit
   }
 }

@@ -65,11 +65,10 @@ def expected_pages(lines, width):
 
 def expected_updates(lines, log):
     """Yields each update's number, page, page count and row, and whether it has to be a rewrite."""
-    pages, page, number, in_use, is_acknowledged = None, 0, 0, 0, False
+    pages, page, place, number, in_use, is_acknowledged = None, 0, 0, 0, 0, False
     for event in log:
         name, _, value = event.partition(" ")
         if name == "hello":
-            place = sum(map(len, pages[:page])) if pages else 0
             width = int(value)
             pages = list(expected_pages(lines, width))
             page = sum(end <= place for end in itertools.accumulate(map(len, pages)))
@@ -77,14 +76,14 @@ def expected_updates(lines, log):
             continue
         if name == "ack":
             if value in ("", str(number)):
-                is_acknowledged, in_use = True, 1
+                is_acknowledged, in_use, place = True, 1, sum(map(len, pages[:page]))
             continue
         is_forced = name in ("hello", "reset") or not is_acknowledged
         if not is_forced:
             turned = page + {"next": 1, "previous": -1, "timeout": 0}[name]
             if turned == page or turned not in range(len(pages)):
                 continue
-            page = turned
+            page, place = turned, sum(map(len, pages[:turned]))
         if in_use < 256:
             number, in_use = (number + 1) % 256, in_use + 1
         is_acknowledged = False
