@@ -23,3 +23,7 @@ test "any other line is refused" {
     problem: :unknown,
   }
 }
+
+test "a comment doesn't swallow the events after a lone carriage return" {
+  expect parse("hello 8\nack # shown\rreset\rnext\r") fails InvalidLine { line: 2, .. }
+}
