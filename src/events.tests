@@ -27,3 +27,24 @@ test "any other line is refused" {
 test "a comment doesn't swallow the events after a lone carriage return" {
   expect parse("hello 8\nack # shown\rreset\rnext\r") fails InvalidLine { line: 2, .. }
 }
+
+table Ending | text: Str | has_line_feed: Bool {
+  lf         | "\n"      | true
+  cr_lf      | "\r\n"    | true
+  cr_cr_lf   | "\r\r\n"  | true
+  lf_cr      | "\n\r"    | true
+  cr         | "\r"      | false
+}
+
+data Line { event: Event, has_comment: Bool, ending: Ending }
+
+test "whatever its comments and line endings, a log is read whole or refused" (lines: List<Line>) {
+  log = lines
+    .map(line => "{line.event}{if line.has_comment { " # next" } else { "" }}{line.ending.text}")
+    .join("")
+  if lines.find_where(line => not line.ending.has_line_feed) is some(at) and at + 1 < lines.size {
+    expect parse(log) fails InvalidLine { .. }
+  } else {
+    expect parse(log) == lines.map(line => line.event)
+  }
+}
