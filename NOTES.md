@@ -27,6 +27,8 @@
 
 ## Other rules
 - Events before the first greeting are ignored, and a log with no greeting is refused.
+- A log's lines end with a line feed. One with a carriage return in its middle is refused, even in
+  a comment.
 - A button that points past the first or the last page sends nothing, if that page is acknowledged.
 - A reset keeps the page and the width. Update numbers carry on through resets and greetings.
 - If a patch and a rewrite are the same size, the rewrite is sent.

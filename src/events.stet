@@ -27,6 +27,7 @@ table Problem | message: Str {
   unknown     | "expected hello WIDTH, next, previous, ack, ack NUMBER, timeout or reset"
   bad_width   | "hello needs a width from 1 to 255"
   bad_number  | "an ack's number is from 0 to 255"
+  bad_ending  | "a line has to end with a line feed, and not just a carriage return"
 }
 
 pub type InvalidLine { line: Int, problem: Problem }
@@ -39,6 +40,8 @@ pub InvalidLine is Shown {
 pub fn parse(log: Str) -> List<Event> {
   var events = List<Event>()
   for index, line in log.lines() {
+    // What follows a carriage return may be another event, which a comment would hide.
+    if line.trim().has('\r') { fail InvalidLine { line: index + 1, problem: :bad_ending } }
     words = line.cut('#').0.words().list()
     if words.is_empty() { continue }
     events.push(parse_event(words) catch problem { fail InvalidLine { line: index + 1, problem } })

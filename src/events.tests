@@ -25,7 +25,10 @@ test "any other line is refused" {
 }
 
 test "a comment doesn't swallow the events after a lone carriage return" {
-  expect parse("hello 8\nack # shown\rreset\rnext\r") fails InvalidLine { line: 2, .. }
+  expect parse("hello 8\nack # shown\rreset\rnext\r") fails InvalidLine {
+    line: 2,
+    problem: :bad_ending,
+  }
 }
 
 table Ending | text: Str | has_line_feed: Bool {
