@@ -39,5 +39,15 @@ expect_exit 0 "$PROGRAM" label - --out frames < log
 cat log | expect_exit 0 "$PROGRAM" label - --out frames
 cmp expected frames
 
+# The frames and the preview never share a file or a pipe, where one would spoil the other.
+for name in out /dev/stdout; do
+  expect_exit 2 "$PROGRAM" label log --out "$name"
+  expect_text err 'where the preview goes'
+done
+"$PROGRAM" label log --out /dev/stdout 2> err | cmp - /dev/null
+expect_text err 'where the preview goes'
+"$PROGRAM" label log --out /dev/null > /dev/null
+"$PROGRAM" label log --out /dev/fd/3 3>&1 > preview | cmp - expected
+
 expect_exit 0 "$PROGRAM" --help
 expect_text out usage
