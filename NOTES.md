@@ -36,4 +36,5 @@
 - An empty line in a label adds no page, and a label with no cells is one blank page.
 - The preview shows each update as if it arrived. A log that ends unacknowledged is noted there, and
   isn't an error.
-- A mistake in the label or the log saves and previews nothing. `--out` may not be one of the inputs.
+- A mistake in the label or the log saves and previews nothing. `--out` may not be one of the inputs,
+  or the file or pipe that the preview goes to.

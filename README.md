@@ -80,7 +80,7 @@ until both are accepted. It never crashes, unless memory runs out.
 
 Only tested:
 - Reading the log's text into events, the preview's text, and that the file gets those bytes, whole
-  or not at all, and is never one of the inputs.
+  or not at all, and is never one of the inputs or the preview's own file or pipe.
 - That the checksum is the standard one and catches damage, and that a tie goes to the rewrite.
 - That the decoder in the proofs follows "The frames" above. test/display.py checks the built
   program against a separate display, on a long label and a long log.

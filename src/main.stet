@@ -46,10 +46,18 @@ fn would_overwrite_input(options: Options) -> Bool {
     or (options.log is some(log) and io.is_same_file(out, log.path() else "/dev/stdin"))
 }
 
+// A device, such as /dev/null, keeps neither the frames nor the preview, and may take both.
+fn would_share_output(options: Options) -> Bool {
+  out = options.out?.path() else return false
+  io.is_same_file(out, "/dev/stdout") and io.stat(out)?.kind != :char_device
+}
+
 fn run(options: Options) {
   // Nothing is saved or previewed until the whole of the label and the log has been accepted.
   claim before io.save_or_print(_, _) {
-    would_overwrite_input returned false and replay.run returned _
+    would_overwrite_input returned false
+      and would_share_output returned false
+      and replay.run returned _
   }
 
   claim before io.with_stdout(_) { replay.run returned _ }
@@ -62,6 +70,10 @@ fn run(options: Options) {
   claim never uses files except [files.read, io.save_or_print]
 
   if would_overwrite_input(options) { fail cli.invalid("braille", "--out is one of the inputs") }
+  if would_share_output(options) {
+    fail cli.invalid("braille", "--out is where the preview goes")
+  }
+
   label = read_label(options.label.path())
   log = if options.width is some(width) {
     replay.every_page(label, width)
