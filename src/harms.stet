@@ -31,9 +31,14 @@ pub spec fn display_after(steps: [Step], lost: Set<Int>) -> Display {
 }
 
 // An answer that names the latest update comes only after the display has applied it.
-pub spec fn answers_truly(steps: [Step], lost: Set<Int>) -> Bool {
-  every at, step in steps {
-    if step.outcome is :acknowledged { display_after(steps[..at], lost).has_applied_latest }
+// This goes by what the display said, and not by what the program made of it.
+pub spec fn answers_truly(label: Label, log: [Event], steps: [Step], lost: Set<Int>) -> Bool {
+  steps.size == log.size and every at, event in log {
+    if event is :ack(number)
+        and visit_after(label, log[..at]) is some(latest)
+        and (number is none or number == latest.number) {
+      display_after(steps[..at], lost).has_applied_latest
+    }
   }
 }
 
@@ -55,7 +60,7 @@ pub proof fn acknowledged_page_is_on_the_pins(
   lost: Set<Int>,
   done: Int,
 ) {
-  require follows(label, log, steps), answers_truly(steps, lost), 0 <= done <= log.size
+  require follows(label, log, steps), answers_truly(label, log, steps, lost), 0 <= done <= log.size
   claim if visit_after(label, log[..done]) is some(visit) and visit.is_acknowledged {
     display_after(steps[..done], lost).pins == row(label, visit)
   }
@@ -65,7 +70,7 @@ pub proof fn acknowledged_page_is_on_the_pins(
 
 proof fn display_keeps_up(label: Label, log: [Event], steps: [Step], lost: Set<Int>, done: Int) {
   require follows(label, log, steps), 0 <= done <= log.size
-  require lost.is_empty() or answers_truly(steps, lost)
+  require lost.is_empty() or answers_truly(label, log, steps, lost)
 
   spec display = display_after(steps[..done], lost)
   claim if visit_after(label, log[..done]) is some(visit) {
