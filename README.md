@@ -75,8 +75,9 @@ Proved, for every list of events:
 - The bytes to be saved are those frames, end to end. They come apart at the flags into the same
   frames, and hold no flow-control byte.
 
-Proved of the command: it plays the label and the events that it read, and saves and previews nothing
-until both are accepted. It never crashes, unless memory runs out.
+Proved of the command: it parses all that it read from the files that were named, and plays that
+label with those events, or at the given `--width`. It saves and previews nothing until both are
+accepted. It never crashes, unless memory runs out.
 
 Only tested:
 - Reading the log's text into events, the preview's text, and that the file gets those bytes, whole

@@ -26,16 +26,30 @@ Options is cli.Cli {
 type InvalidInput { message: Text }
 
 fn read_text(name: Str, path: Path?) -> Text {
+  claim before io.reader_or_stdin(opened) { opened == path }
+  claim if succeeds {
+    last io.Reader.read_all returned contents and result.bytes == contents
+  }
+
   bytes = io.reader_or_stdin(path).read_all()
   bytes.into_text() else fail InvalidInput { message: "the {name} isn't UTF-8" }
 }
 
 fn read_label(path: Path) -> Label {
+  claim if succeeds {
+    last labels.parse returned parsed and identical(result, parsed)
+  }
+
+  claim before labels.parse(text) { last read_text(_, some(path)) returned read and text == read }
+
   text = read_text("label", path)
   labels.parse(text) catch e { fail InvalidInput { message: "label: {e}" } }
 }
 
 fn read_log(path: Path?) -> List<Event> {
+  claim if succeeds { last events.parse returned parsed and result == parsed }
+  claim before events.parse(text) { last read_text(_, path) returned read and text == read }
+
   text = read_text("log", path)
   events.parse(text) catch e { fail InvalidInput { message: "log: {e}" } }
 }
@@ -65,6 +79,13 @@ fn run(options: Options) {
     (last read_label returned read and identical(read, label))
       and ((last read_log returned logged and logged == log)
         or (last replay.every_page returned tour and tour == log))
+  }
+
+  // They're the label, the log and the width that the command line names.
+  claim before read_label(path) { path == options.label.path() }
+  claim before read_log(path) { options.log is some(log) and path == log.path() }
+  claim before replay.every_page(label, width) {
+    options.width == width and last read_label returned read and identical(read, label)
   }
 
   claim never uses files except [files.read, io.save_or_print]
