@@ -108,3 +108,18 @@ test "there has to be one log or one possible width" with scenarios {
     expect result.exit_code == 2 and result.stdout == ""
   })
 }
+
+const sample_label: [u8] = embed "../examples/bell.txt"
+const sample_log: [u8] = embed "../examples/visit.log"
+
+test "the sample visit gives the update that README.md shows" with scenarios {
+  with_tool(() => {
+    write_file("label", sample_label)
+    write_file("log", sample_log)
+    result = run_command("label log -o frames")
+    expect result.exit_code == 0 and result.stdout.ends_with("\n5 updates, 122 bytes\n")
+    expect result.stdout.contains("  update 4: page 3 of 4, patch, 16 bytes\n")
+    expect result.stdout.contains("  7e 04 50 00 08 20 17 15 15 0d 00 3c 09 d9 0a 7e\n")
+    expect read_file_bytes("frames")?.size == 122
+  })
+}
