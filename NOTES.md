@@ -8,11 +8,19 @@
   price is that a very quick second press has to be repeated.
 - **Is a blank between words a cell that mustn't be skipped?** Here it is. So after a word that ends
   in the last cell, the next page starts with a blank, and is only that blank if the next word is
-  exactly as wide as the row.
+  exactly as wide as the row. A space at the end of a full row, or alone on a line, makes a blank
+  page too.
 - **Is one byte enough for an update's number?** Here the last number is repeated once all 256 could
   still be answered, so that a late answer can't pass for a later page's. That relies on the display's
   answers, resets and greetings arriving in the order that it said them. A wider number would put
   that off for longer, but change the frames.
+- **Should a bare `ack` count while several updates could still be answered?** Here it answers the
+  latest. If it was really for an earlier one, as the second is in `hello 8, timeout, ack, next, ack,
+  next`, and the page turn between them was lost, that page is skipped. Requiring the number in
+  such a log would prevent that, but refuse some hand-written ones. `ack #2` is a bare `ack` too.
+- **Should `--out` set up a serial port?** Here it's written like any file. A port that isn't in raw
+  mode turns `0a`, the letter i, into `0d 0a`, so the display refuses that frame. The command could
+  set the mode or refuse a port, or the frames could escape `0a`.
 
 ## Rules that must always hold
 1. Once the display acknowledges an update, its pins are exactly the page, blank to the end of the

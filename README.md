@@ -16,7 +16,8 @@ The preview lists each event, and under it the update's row and bytes:
       7e 04 50 00 08 20 17 15 15 0d 00 3c 09 d9 0a 7e
 
 `-o` saves those bytes, end to end. The exit code is 1 for a mistake in the label or the log, and 2
-for a wrong command line or a file that can't be read or written.
+for a wrong command line or a file that can't be read or written. Before you send the bytes to a
+serial port, put it in raw mode, as `stty raw` does, or it will change some of them.
 
 ## The label and the log
 The label is UTF-8 text of Unicode braille cells, with six or eight dots. A space is a blank cell,
