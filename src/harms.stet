@@ -102,7 +102,6 @@ pub proof fn a_number_stands_for_one_page(label: Label, log: [Event], start: Int
   if visit_after(label, log[..start]) is some(first) {
     numbers_count_up(label, log, start, end, first)
     page_has_the_place(label, log, start)
-    page_has_the_place(label, log, end)
   }
 }
 
@@ -153,10 +152,8 @@ pub proof fn only_an_answered_page_is_acknowledged(
 
   answers_name_numbers_in_use(label, log, reached, at)
   number_follows_count(label, log, reached[at])
-  number_follows_count(label, log, at)
   one_number_has_one_place(label, log, reached[at], at)
   page_has_the_place(label, log, reached[at])
-  page_has_the_place(label, log, at)
 }
 
 // How often the update number has moved on in the first `done` events.
@@ -191,8 +188,6 @@ proof fn one_number_has_one_place(label: Label, log: [Event], start: Int, end: I
           }
   }
 
-  number_follows_count(label, log, start)
-  number_follows_count(label, log, end)
   if end > start { one_number_has_one_place(label, log, start, end - 1) }
 }
 
@@ -206,9 +201,7 @@ proof fn answers_name_numbers_in_use(label: Label, log: [Event], reached: [Int],
   if at == 0 { return }
   answers_name_numbers_in_use(label, log, reached, at - 1)
   one_number_has_one_place(label, log, reached[at - 1], reached[at])
-  one_number_has_one_place(label, log, reached[at - 1], at - 1)
   number_follows_count(label, log, reached[at - 1])
-  number_follows_count(label, log, at - 1)
 }
 
 proof fn page_has_the_place(label: Label, log: [Event], done: Int) {
