@@ -77,24 +77,41 @@ type Mishap =
 type Exhibit {
   session: Session,
   pins: List<u8>,
-  frames: Deque<List<u8>> = Deque(),
+  shown: List<Bool>,  // for each of the label's cells, whether it has been on the pins
+  frames: Deque<(List<u8>, Page)> = Deque(),  // each with the page that it was sent for
   answers: Deque<Event> = Deque(),  // Greetings wait their turn here too, but aren't lost.
 }
 
 fn Exhibit.new(label: Label, width: Width) -> Exhibit {
-  var exhibit = Exhibit { session: Session.new(label, width), pins: List.filled(width, u8('?')) }
+  var exhibit = Exhibit {
+    session: Session.new(label, width),
+    pins: List.filled(width, u8('?')),
+    shown: List.filled(label.cells.size, false),
+  }
+
   exhibit.tell(:hello(width))
   exhibit
 }
 
 fn Exhibit.tell(edit self, event: Event) {
-  if @session.handle(event) is some(frame) { @frames.push_back(frame) }
+  frame = @session.handle(event) else return
+  @frames.push_back((frame, @session.pages[@session.page]))
+}
+
+fn Exhibit.has_on_pins(self, page: Page, width: Int) -> Bool {
+  var due = copy @session.label.cells[page.start..page.end]
+  due.grow_to(width, 0)
+  @pins == due
 }
 
 fn Exhibit.deliver_frame(edit self) {
-  frame = @frames.pop_front() else return
+  (frame, page) = @frames.pop_front() else return
   got = decoder.decode(@pins, frame) else return
   @pins = got.row
+  if @has_on_pins(page, @pins.size) {
+    for cell in page.start..page.end { @shown[cell] = true }
+  }
+
   @answers.push_back(:ack(got.number))
 }
 
@@ -150,18 +167,18 @@ test "an answer that comes 256 updates late isn't taken for the latest" {
 }
 
 test "a chattering button on a slow line skips no page" {
-  var exhibit = Exhibit(bells(), 8), shown = List.filled(bells().cells.size, false)
+  var exhibit = Exhibit(bells(), 8)
   for _ in 0..each(255, 256, 257, 512) { exhibit.suffer(:press_next) }
 
   // The backlog never clears, so each page takes up to 768 presses to get through.
   for _ in 0..2000 {
     for mishap in [Mishap.deliver_frame, :deliver_answer, :press_next] {
       exhibit.suffer(mishap)
-      exhibit.check(edit shown)
+      exhibit.check()
     }
   }
 
-  expect shown.all(was_shown => was_shown)
+  expect exhibit.shown.all(was_shown => was_shown)
 }
 
 // Another display is plugged in. The old one's frames and answers may still be on their way.
@@ -188,17 +205,14 @@ test "a late answer isn't taken for another page after the width changes and cha
   expect exhibit.session.row() == exhibit.pins
 }
 
-// Checks the pins, and marks the label's cells that are on them.
-fn Exhibit.check(self, edit shown: [Bool]) {
+// No cell has been passed unshown, and an acknowledged page is on the pins.
+fn Exhibit.check(self) {
   page = @session.pages[@session.page]
-  expect shown[..page.start].all(was_shown => was_shown)
+  expect @shown[..page.start].all(was_shown => was_shown)
 
-  var due = copy @session.label.cells[page.start..page.end]
-  due.grow_to(@session.width, 0)
   is_greeting_on_its_way = @answers.any(answer => answer is :hello(_))
-  if @session.state == :acknowledged and not is_greeting_on_its_way { expect @pins == due }
-  if @pins == due {
-    for cell in page.start..page.end { shown[cell] = true }
+  if @session.state == :acknowledged and not is_greeting_on_its_way {
+    expect @has_on_pins(page, @session.width)
   }
 }
 
@@ -224,7 +238,7 @@ test "on a bad line with any label and changing displays, a visitor can read eve
 ) {
   var rng = random.new(seed)
   label = random_label(edit rng)
-  var exhibit = Exhibit(label, random_width(edit rng)), shown = List.filled(label.cells.size, false)
+  var exhibit = Exhibit(label, random_width(edit rng))
   for _ in 0..150 {
     // A page only turns once it has got through, so those two steps come up most.
     match rng.below(20) {
@@ -234,32 +248,30 @@ test "on a bad line with any label and changing displays, a visitor can read eve
       else => exhibit.suffer(Mishap.all[rng.below(Mishap.all.size)])
     }
 
-    exhibit.check(edit shown)
+    exhibit.check()
   }
 
   // Once the line is mended, one timeout is enough to recover, and each press turns a page.
   for mishap in [Mishap.deliver_all, :time_out, :deliver_all] { exhibit.suffer(mishap) }
   for page in exhibit.session.page..exhibit.session.pages.size {
     expect exhibit.session.page == page and exhibit.session.state == :acknowledged
-    exhibit.check(edit shown)
+    exhibit.check()
     exhibit.suffer(:press_next)
     exhibit.suffer(:deliver_all)
   }
 
-  expect shown.all(was_shown => was_shown)
+  expect exhibit.shown.all(was_shown => was_shown)
 }
 
-test "once a number is repeated, an acknowledged page is still on the pins, whatever displays come" (
-  seed: u64,
-) {
+fn outlast_silences(seed: u64) {
   var rng = random.new(seed)
   label = random_label(edit rng)
   widths = [random_width(edit rng), random_width(edit rng)]
-  var exhibit = Exhibit(label, widths[0]), shown = List.filled(label.cells.size, false)
+  var exhibit = Exhibit(label, widths[0])
   for _ in 0..4 {
     for _ in 0..rng.below(4) {
       exhibit.suffer(:deliver_all)
-      exhibit.check(edit shown)
+      exhibit.check()
       exhibit.suffer(:press_next)
     }
 
@@ -275,7 +287,18 @@ test "once a number is repeated, an acknowledged page is still on the pins, what
         else => exhibit.suffer(Mishap.all[rng.below(Mishap.all.size)])
       }
 
-      exhibit.check(edit shown)
+      exhibit.check()
     }
   }
+}
+
+test "once a number is repeated, an acknowledged page is still on the pins, whatever displays come" (
+  seed: u64,
+) {
+  outlast_silences(seed)
+}
+
+// A long search found this seed.
+test "a display may show and answer a page before its greeting is heard" {
+  outlast_silences(17092653009287749632)
 }
