@@ -66,11 +66,13 @@ Proved, for every list of events:
   through every page in turn.
 - The frames decode in order to the intended pages, blank to the end of the row. The preview decodes
   each of them once, in order, to that same row.
-- Whichever frames are lost, an acknowledged page is the one on the pins. That's for a display that
-  answers only what it has applied, and frames that arrive before the next event or never.
+- Whichever frames are lost, an acknowledged page is the one on the pins. That's for frames that
+  arrive before the next event or never, and a display that answers with the latest number only when
+  it has applied the latest frame.
 - During one wait for an answer, an update's number never stands for two pages of the same width.
-- However late an answer is, it can only acknowledge the page that the display answered. That's for a
-  line that keeps frames and answers in order, and a display that answers only frames of its width.
+- However late an answer is, it can only acknowledge the page that the display answered. That's for
+  a line that keeps frames and answers in order, and a display that answers only frames of its
+  width. That the page is then on the pins, after frames were delayed, is only tested.
 - No frame with the same number that the decoder accepts could make a page turn in fewer bytes,
   escapes included.
 - The bytes to be saved are those frames, end to end. They come apart at the flags into the same
