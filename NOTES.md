@@ -1,26 +1,11 @@
 # Notes
 
 ## Open questions
-- **Which display is it?** SPEC.md names no protocol, so the frames and the log are this project's
-  own design. A real display needs firmware that speaks it.
-- **Should a button turn the page while an acknowledgment is missing?** Here it doesn't: it sends
-  the same page again, in full. If that page was lost on the way, turning would skip it unread. The
-  price is that a very quick second press has to be repeated.
-- **Is a blank between words a cell that mustn't be skipped?** Here it is. So after a word that ends
-  in the last cell, the next page starts with a blank, and is only that blank if the next word is
-  exactly as wide as the row. A space at the end of a full row, or alone on a line, makes a blank
-  page too.
-- **Is one byte enough for an update's number?** Here the last number is repeated once all 256 could
-  still be answered, so that a late answer can't pass for a later page's. That relies on the display's
-  answers, resets and greetings arriving in the order that it said them. A wider number would put
-  that off for longer, but change the frames.
-- **Should a bare `ack` count while several updates could still be answered?** Here it answers the
-  latest. If it was really for an earlier one, as the second is in `hello 8, timeout, ack, next, ack,
-  next`, and the page turn between them was lost, that page is skipped. Requiring the number in
-  such a log would prevent that, but refuse some hand-written ones. `ack #2` is a bare `ack` too.
-- **Should `--out` set up a serial port?** Here it's written like any file. A port that isn't in raw
-  mode turns `0a`, the letter i, into `0d 0a`, so the display refuses that frame. The command could
-  set the mode or refuse a port, or the frames could escape `0a`.
+- **Should a live run give up on a line that never ends?** Here a line counts only at its line feed,
+  however long it is, since a last line without one has to be dropped. So a reset that lost its line
+  feed isn't acted on until the display next speaks, and that message is lost with it.
+- **May the record share a file with standard error?** Here it may, since the ticket doesn't list
+  that. But the warnings then spoil it as a log.
 
 ## Rules that must always hold
 1. Once the display acknowledges an update, its pins are exactly the page, blank to the end of the
@@ -32,11 +17,18 @@
 5. No update takes more bytes on the line than it has to, escapes included.
 6. No cell can be mistaken for the edge of a frame, or for flow control.
 7. A late answer is never taken for the answer to another page.
+8. All of those hold live too, whatever the noise and the timing.
+9. Replaying a greeted live run's record as a log gives the same frames and preview, byte for byte.
+10. An event is in the record before its frame is sent.
+11. A live run's memory doesn't grow with the length of the run, or of a line.
 
 ## Other rules
 - Events before the first greeting are ignored, and a log with no greeting is refused.
 - A log's lines end with a line feed. One with a carriage return in its middle is refused, even in
   a comment.
+- A blank between words is a cell like any other. So after a word that ends in the last cell, the
+  next page starts with a blank. A space at the end of a full row, or alone on a line, makes a blank
+  page.
 - A button that points past the first or the last page sends nothing, if that page is acknowledged.
 - A reset keeps the page and the width. Update numbers carry on through resets and greetings.
 - If a patch and a rewrite are the same size, the rewrite is sent.
@@ -46,3 +38,14 @@
   isn't an error.
 - A mistake in the label or the log saves and previews nothing. `--out` may not be one of the inputs,
   or the file or pipe that the preview goes to.
+- Live, `--out` may be standard input only if it's a device, such as a port. The record may share
+  nothing, not even a device.
+- Live, a run opens `--out` before it empties the record, and waits for a named pipe to have a reader.
+- Live, input that's already waiting is read before the clock runs out, up to 4,096 bytes of it. So
+  a slow reader of the preview doesn't make an answer late.
+- A button, a reset or a `timeout` line that causes an update starts the clock again, with the wait
+  as it stands.
+- A line's 1,000 bytes include any comment and carriage return. Line numbers count every line of the
+  input, and not the greeting for `--width`. As in a log, only the first line may have a byte order
+  mark.
+- The record and the live frames outlast a killed run, but aren't synced against a power cut.
