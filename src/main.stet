@@ -5,6 +5,7 @@ import cli
 import io
 import system
 import ./cells { Width }
+import ./counts
 import ./events { Event }
 import ./labels { Label }
 import ./preview
@@ -114,6 +115,7 @@ fn main() -> u8 {
       InvalidInput(invalid) => io.report(1, "braille: {system.unquoted_line(invalid.message)}")
       cli.Error(error) => cli.report(error)
       io.Error(error) => io.report(2, "braille: {error}")
+      counts.Overflow(error) => io.report(2, "braille: {error}")
     }
   }
 

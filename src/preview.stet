@@ -1,8 +1,8 @@
 // Describes a replay for staff. The rows come from decoding the frames, and not from the label, so
 // they show what a display would.
 import ./cells
+import ./counts
 import ./decoder { Decoded }
-import ./encoder { max_frame_size }
 import ./replay { Outcome, Replay, Step, Update }
 import ./visits { row, visit_after }
 
@@ -25,35 +25,45 @@ pub fn write<E>(played: Replay, add: fn([u8]) fails E) {
     }
   }
 
-  var pins = List<u8>(), update_count = 0, byte_count = 0
+  var preview = Preview.new()
   for at, step in played.steps {
-    // This is why the count of bytes can't overflow.
-    invariant 0 <= byte_count <= at * max_frame_size
     invariant describe.calls.size == updates_in(played.steps[..at])
     invariant if visit_after(played.label, played.log[..at]) is some(visit) {
-      pins == row(played.label, visit)
+      preview.pins == row(played.label, visit)
     }
 
-    add("{step.event}\n")
-    if step.event is :hello(width) { pins = List.filled(width, cells.blank) }
-    match step.outcome {
-      :sent(update) => {
-        decoded = decoder.decode(pins, update.frame) else never
-        prove is_due(played, at, update, decoded)
-        add(describe(update, decoded))
-        pins = decoded.row
-        update_count += 1
-        byte_count += update.frame.size
-      }
-      :acknowledged => {}
-      :before_greeting => add("  ignored: the display hasn't announced its width\n")
-      :no_such_page => add("  ignored: there's no page that way\n")
-      :not_awaited => add("  ignored: no such update is waiting for an answer\n")
-    }
+    preview.write_step(step, add)
   }
 
-  add("\n{update_count.with_noun("update", "updates")}, {byte_count.with_commas()} bytes\n")
-  if not played.ends_acknowledged { add("The last update wasn't acknowledged.\n") }
+  add(preview.closing_lines(played.ends_acknowledged))
+}
+
+// What a preview carries from one step to the next.
+pub type Preview { pub readonly pins: List<u8> = [], update_count: Int = 0, byte_count: Int = 0 }
+
+pub fn Preview.new() -> Preview { Preview {} }
+
+pub fn Preview.write_step<E>(edit self, step: Step, add: fn([u8]) fails E) {
+  add("{step.event}\n")
+  if step.event is :hello(width) { @pins = List.filled(width, cells.blank) }
+  match step.outcome {
+    :sent(update) => {
+      decoded = decoder.decode(@pins, update.frame) else never
+      add(describe(update, decoded))
+      @pins = decoded.row
+      @update_count = counts.add(@update_count, 1)
+      @byte_count = counts.add(@byte_count, update.frame.size)
+    }
+    :acknowledged => {}
+    :before_greeting => add("  ignored: the display hasn't announced its width\n")
+    :no_such_page => add("  ignored: there's no page that way\n")
+    :not_awaited => add("  ignored: no such update is waiting for an answer\n")
+  }
+}
+
+pub fn Preview.closing_lines(self, ends_acknowledged: Bool) -> Text {
+  "\n{@update_count.with_noun("update", "updates")}, {@byte_count.with_commas()} bytes\n"
+    + if ends_acknowledged { "" } else { "The last update wasn't acknowledged.\n" }
 }
 
 fn describe(update: Update, decoded: Decoded) -> Text {

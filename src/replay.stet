@@ -1,4 +1,4 @@
-// Runs a whole log through a session, and keeps what came of each event.
+// Plays events through a session, one at a time or a whole log at once, and says what came of each.
 import ./cells { Width }
 import ./decoder
 import ./encoder { max_frame_size }
@@ -103,46 +103,71 @@ spec fn visit_of(session: Session) -> Visit {
   }
 }
 
+// Plays events as they come. Only the claims keep the earlier ones, so it doesn't grow.
+pub type Player {
+  pub readonly label: Label,
+  pub readonly log: ProofOnly<List<Event>> = proof_only([]),
+  pub readonly steps: ProofOnly<List<Step>> = proof_only([]),
+  session: Session? = none,  // from the first greeting on
+}
+  claim follows(@label, @log, @steps)
+  claim if @session is some(session) {
+    identical(session.label, @label)
+      and session.state != :unsent
+      and visit_after(@label, @log) == visit_of(session)
+  } else {
+    visit_after(@label, @log) is none
+  }
+
+pub fn Player.new(take label: Label) -> Player {
+  claim identical(result.label, old label) and result.log == [] and result.steps == []
+
+  Player { label }
+}
+
+pub fn Player.play(edit self, event: Event) -> Step {
+  claim identical(@label, old @label)
+  claim @log == old @log + [event] and @steps == old @steps + [result]
+
+  if @session is none and event is :hello(width) { @session = Session.new(@label, width) }
+  outcome = if edit @session is some(session) {
+    play(edit session, event)
+  } else {
+    :before_greeting
+  }
+
+  step = Step { event, outcome }
+  @log = proof_only(@log + [event])
+  @steps = proof_only(@steps + [step])
+  step
+}
+
+// Whether the latest update has been acknowledged.
+pub fn Player.finish(self) -> Bool {
+  claim succeeds == (visit_after(@label, @log) is not none)
+  claim if succeeds {
+    visit_after(@label, @log) is some(visit) and result == visit.is_acknowledged
+  }
+
+  session = @session else fail NoGreeting {}
+  session.state == :acknowledged
+}
+
 pub fn run(label: Label, log: [Event]) -> Replay {
   claim succeeds == any event in log { event is :hello(_) }
   claim if succeeds { identical(result.label, label) and result.log == log }
 
-  var steps = List<Step>()
+  var player = Player.new(label), steps = List<Step>()
   for at, event in log {
-    invariant visit_after(label, log[..at]) is none and follows(label, log[..at], steps)
+    invariant identical(player.label, label) and player.log == log[..at] and player.steps == steps
+    invariant (visit_after(label, log[..at]) is not none)
+      == any earlier in log[..at] { earlier is :hello(_) }
 
-    if event is :hello(width) {
-      var session = Session.new(label, width)
-      for done, later in log[at..] {
-        invariant identical(session.label, label) and follows(label, log[..at + done], steps)
-        invariant if done == 0 {
-          visit_of(session) == Visit {
-            width,
-            page: 0,
-            place: 0,
-            number: 0,
-            numbers_in_use: 0,
-            is_acknowledged: false,
-          }
-        } else {
-          session.state != :unsent and visit_after(label, log[..at + done]) == visit_of(session)
-        }
-
-        steps.push(Step { event: later, outcome: play(edit session, later) })
-      }
-
-      return Replay {
-        label: proof_only(label),
-        log: proof_only(log),
-        steps,
-        ends_acknowledged: session.state == :acknowledged,
-      }
-    }
-
-    steps.push(Step { event, outcome: :before_greeting })
+    steps.push(player.play(event))
   }
 
-  fail NoGreeting {}
+  ends_acknowledged = player.finish()
+  Replay { label: proof_only(label), log: proof_only(log), steps, ends_acknowledged }
 }
 
 fn play(edit session: Session, event: Event) -> Outcome {

@@ -23,3 +23,11 @@ test "a log has to have a greeting" {
   expect replayed([]) fails NoGreeting {}
   expect replayed([:next, :ack(none)]) fails NoGreeting {}
 }
+
+test "a player says how things stand after each event" {
+  var player = Player.new(labels.parse("⠁"))
+  expect player.play(:next) == Step { event: :next, outcome: :before_greeting }
+  expect player.finish() fails NoGreeting {}
+  expect player.play(:hello(1)).outcome is :sent(_) and not player.finish()
+  expect player.play(:ack(1)).outcome == :acknowledged and player.finish()
+}
