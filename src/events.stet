@@ -23,11 +23,11 @@ pub Event is Shown {
   }
 }
 
-table Problem | message: Str {
-  unknown     | "expected hello WIDTH, next, previous, ack, ack NUMBER, timeout or reset"
-  bad_width   | "hello needs a width from 1 to 255"
-  bad_number  | "an ack's number is from 0 to 255"
-  bad_ending  | "a line has to end with a line feed, and not just a carriage return"
+pub table Problem | message: Str {
+  unknown         | "expected hello WIDTH, next, previous, ack, ack NUMBER, timeout or reset"
+  bad_width       | "hello needs a width from 1 to 255"
+  bad_number      | "an ack's number is from 0 to 255"
+  bad_ending      | "a line has to end with a line feed, and not just a carriage return"
 }
 
 pub type InvalidLine { line: Int, problem: Problem }
@@ -36,18 +36,22 @@ pub InvalidLine is Shown {
   fn text(self) -> Text { "line {@line}: {@problem.message}" }
 }
 
-// A # starts a comment.
 pub fn parse(log: Str) -> List<Event> {
   var events = List<Event>()
   for index, line in log.lines() {
-    // What follows a carriage return may be another event, which a comment would hide.
-    if line.trim().has('\r') { fail InvalidLine { line: index + 1, problem: :bad_ending } }
-    words = line.cut('#').0.words().list()
-    if words.is_empty() { continue }
-    events.push(parse_event(words) catch problem { fail InvalidLine { line: index + 1, problem } })
+    event = parse_line(line) catch problem { fail InvalidLine { line: index + 1, problem } }
+    events.push(event else continue)
   }
 
   events
+}
+
+// A # starts a comment. Returns none if the line has nothing else.
+pub fn parse_line(line: Str) -> Event? {
+  // What follows a carriage return may be another event, which a comment would hide.
+  if line.trim().has('\r') { fail Problem.bad_ending }
+  words = line.cut('#').0.words().list()
+  if words.is_empty() { none } else { parse_event(words) }
 }
 
 fn parse_event(words: [Str]) -> Event {

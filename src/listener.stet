@@ -1,0 +1,61 @@
+// Reads what a live display says, a byte at a time, from a line that may be noisy.
+import ./counts
+import ./events { Event }
+
+const max_line_bytes = 1000
+
+pub type Listener {
+  pub readonly line_number: Int = 1,    // of the line that's arriving
+  pub readonly partial: List<u8> = [],  // that line so far, or enough of it to be too long
+}
+  claim @partial.size <= 1001
+
+pub type Heard = intact(Event) | damaged(line_number: Int, Damage)
+
+pub type Damage = refused(events.Problem) | not_utf8 | too_long | bare_ack
+
+pub Damage is Shown {
+  fn text(self) -> Text {
+    match self {
+      :refused(problem) => problem.message
+      :not_utf8 => "it isn't UTF-8"
+      :too_long => "it has over {max_line_bytes.with_commas()} bytes"
+      :bare_ack => "a live ack needs its update's number"
+    }
+  }
+}
+
+// A damaged line may have been a reset, so it counts as one.
+pub fn Heard.event(self) -> Event {
+  match self {
+    :intact(event) => event
+    :damaged(_, _) => :reset
+  }
+}
+
+pub fn Listener.new() -> Listener { Listener {} }
+
+// Returns what the line said, if this byte ends one that isn't empty or just a comment.
+pub fn Listener.hear(edit self, byte: u8) -> Heard? {
+  if byte != '\n' {
+    if @partial.size <= max_line_bytes { @partial.push(byte) }
+    return none
+  }
+
+  line = replace(edit @partial, [])
+  number = @line_number
+  @line_number = counts.add(number, 1)
+  event = parse(line, is_first: number == 1) catch damage { return :damaged(number, damage) }
+  :intact(try event)
+}
+
+fn parse(line: [u8], is_first: Bool) -> Event? {
+  if line.size > max_line_bytes { fail Damage.too_long }
+  text = line.utf8() else fail Damage.not_utf8
+
+  // A log may start with a byte order mark.
+  unmarked = if is_first { text.trim_prefix("\u{feff}") } else { text }
+  event = events.parse_line(unmarked) catch problem { fail Damage.refused(problem) }
+  if event is some(:ack(none)) { fail Damage.bare_ack }
+  event
+}
