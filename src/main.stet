@@ -1,13 +1,15 @@
-// The command: reads a label and a log, saves the frames and prints their preview.
+// The command: reads a label and a log or live events, writes the frames and prints their preview.
 must not panic
 
 import cli
+import file_changes
 import io
 import system
 import ./cells { Width }
 import ./counts
 import ./events { Event }
 import ./labels { Label }
+import ./live
 import ./preview
 import ./replay
 
@@ -17,7 +19,10 @@ data Options {
   log: cli.FileOrDash?,  // what the display said, or - for standard input
   width: Width?,         // in place of a log, go through every page on a display this wide
   out: cli.File?,        // save the frames here, as raw bytes
-} where (log is none) != (width is none), "give either a LOG or --width"
+  live: Bool,            // act on events from standard input as they come; --width is the greeting
+}
+  where live or (log is none) != (width is none), "give either a LOG or --width",
+    not live or log is none, "--live reads standard input, and takes no LOG"
 
 Options is cli.Cli {
   label as "LABEL", log as "LOG", width as "-w --width CELLS", out as "-o --out FILE"
@@ -68,6 +73,8 @@ fn would_share_output(options: Options) -> Bool {
 }
 
 fn run(options: Options) {
+  proved require not options.live
+
   // Nothing is saved or previewed until the whole of the label and the log has been accepted.
   claim before io.save_or_print(_, _) {
     would_overwrite_input returned false
@@ -108,9 +115,33 @@ fn run(options: Options) {
   io.with_stdout(add => preview.write(played, add))
 }
 
+// A port carries frames one way and events the other. A file or a pipe would mix them.
+fn would_feed_input(options: Options) -> Bool {
+  out = options.out?.path() else return false
+  io.is_same_file(out, "/dev/stdin") and io.stat(out)?.kind != :char_device
+}
+
+fn run_live(options: Options) {
+  if would_overwrite_input(options) or would_feed_input(options) {
+    fail cli.invalid("braille", "--out is one of the inputs")
+  }
+
+  if would_share_output(options) {
+    fail cli.invalid("braille", "--out is where the preview goes")
+  }
+
+  label = read_label(options.label.path())
+  out = create(options.out)
+  live.serve(label, options.width, out) catch replay.NoGreeting(e) {
+    fail InvalidInput { message: "{e}" }
+  }
+}
+
+fn create(file: cli.File?) -> io.File? { file_changes.create(try file?.path(), durable: false) }
+
 fn main() -> u8 {
   options = cli.read<Options>("braille") catch e { return cli.report(e) }
-  run(options) catch failure {
+  (if options.live { run_live(options) } else { run(options) }) catch failure {
     return match failure {
       InvalidInput(invalid) => io.report(1, "braille: {system.unquoted_line(invalid.message)}")
       cli.Error(error) => cli.report(error)

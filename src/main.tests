@@ -1,7 +1,9 @@
 // These tests run the real main on a simulated machine.
 import codec
+import tasks
 import server/scenarios {
-  CommandResult, check_all_or_nothing, read_file, read_file_bytes, run_command, write_file,
+  CommandResult, HostProcess, check_all_or_nothing, read_file, read_file_bytes, run_command,
+  start_command, write_file,
 }
 
 const label = "⠓⠁⠇⠇ ⠼⠁\n⠓⠁⠇⠇ ⠼⠃\n"
@@ -121,5 +123,144 @@ test "the sample visit gives the update that README.md shows" with scenarios {
     expect result.stdout.contains("  update 4: page 3 of 4, patch, 16 bytes\n")
     expect result.stdout.contains("  7e 04 50 00 08 20 17 15 15 0d 00 3c 09 d9 0a 7e\n")
     expect read_file_bytes("frames")?.size == 122
+  })
+}
+
+const rooms = "⠠⠗⠕⠕⠍ ⠼⠉\n⠠⠗⠕⠕⠍ ⠼⠙\n⠠⠃⠗⠕⠝⠵⠑\n"
+
+fn with_rooms(scene: fn()) {
+  scenarios.run(main, autostart: false, files: [("label", rooms), ("frames", "old")], scene)
+}
+
+fn frames_in(preview: Str) -> List<u8>? {
+  codec.from_hex(
+    preview.lines().filter(line => line.starts_with("  7e ")).join("").replace(" ", "")
+  )
+}
+
+fn events_in(preview: Str) -> Text {
+  preview.lines().filter(line => line.get(0) is some('a'..='z')).join(", ")
+}
+
+test "--live plays the events of standard input" with scenarios {
+  input = "next\nhello 8\r\nack 1\n\nnext # a visitor\ntimeout\nack 2\nack 3\n"
+  expected = """
+    next
+      ignored: the display hasn't announced its width
+    hello 8
+      update 1: page 1 of 3, rewrite, 14 bytes
+      |⠠⠗⠕⠕⠍\u{2800}⠼⠉|
+      7e 01 52 20 17 15 15 0d 00 3c 09 54 f5 7e
+    ack 1
+    next
+      update 2: page 2 of 3, patch, 9 bytes
+      |⠠⠗⠕⠕⠍\u{2800}⠼⠙|
+      7e 02 50 07 01 19 d2 33 7e
+    timeout
+      update 3: page 2 of 3, rewrite, 15 bytes
+      |⠠⠗⠕⠕⠍\u{2800}⠼⠙|
+      7e 03 52 20 17 15 15 0d 00 3c 19 2f 7d 5e 7e
+    ack 2
+      ignored: no such update is waiting for an answer
+    ack 3
+
+    3 updates, 38 bytes
+
+    """
+  with_rooms(() => {
+    expect run_command("label --live -o frames", input: input) == CommandResult { stdout: expected }
+    expect read_file_bytes("frames") == frames_in(expected)
+  })
+}
+
+test "--live resets for noise, and drops a last line that was cut off" with scenarios {
+  input = "hello 8\nack 1 #{"x".repeat(993)}\nnext #{"x".repeat(995)}\nhello 256\nack 3"
+  stdout = """
+    hello 8
+      update 1: page 1 of 3, rewrite, 14 bytes
+      |⠠⠗⠕⠕⠍\u{2800}⠼⠉|
+      7e 01 52 20 17 15 15 0d 00 3c 09 54 f5 7e
+    ack 1
+    reset
+      update 2: page 1 of 3, rewrite, 14 bytes
+      |⠠⠗⠕⠕⠍\u{2800}⠼⠉|
+      7e 02 52 20 17 15 15 0d 00 3c 09 53 23 7e
+    reset
+      update 3: page 1 of 3, rewrite, 14 bytes
+      |⠠⠗⠕⠕⠍\u{2800}⠼⠉|
+      7e 03 52 20 17 15 15 0d 00 3c 09 ae 6e 7e
+
+    3 updates, 42 bytes
+    The last update wasn't acknowledged.
+
+    """
+  stderr = """
+    braille: line 3: it has over 1,000 bytes, so it counts as a reset
+    braille: line 4: hello needs a width from 1 to 255, so it counts as a reset
+    braille: line 5: it was cut off before its line feed, so it's dropped
+
+    """
+  with_rooms(() => {
+    expect run_command("label --live", input: input) == CommandResult { stdout, stderr }
+  })
+}
+
+test "a cut-off line isn't a reset, however damaged it is" with scenarios {
+  with_rooms(() => {
+    result = run_command("label --live -w 8", input: "?".repeat(each(1, 5000)))
+    expect result.exit_code == 0 and events_in(result.stdout) == "hello 8"
+    expect result.stderr.contains("line 1: it was cut off")
+  })
+}
+
+test "a live run with no greeting exits with 1, and has no closing lines" with scenarios {
+  ignored = "  ignored: the display hasn't announced its width\n"
+  with_rooms(() => {
+    result = run_command("label --live", input: "next\nhullo 8\n")
+    expect result.exit_code == 1 and result.stdout == "next\n{ignored}reset\n{ignored}"
+    expect result.stderr.contains("never announces its width")
+  })
+}
+
+// Types the text, and lets that many milliseconds pass.
+fn say(tool: HostProcess, text: Str, then_ms: Int) {
+  tool.type_text(text)
+  _ = tasks.sleep(Duration.from_ms(then_ms))
+}
+
+test "--live writes each frame and its preview before it waits for more" with scenarios {
+  with_rooms(() => {
+    tool = start_command("label --live -w 8 -o frames")
+    for (text, events) in [
+      ("", "hello 8"),
+      ("ack 1\nne", "hello 8, ack 1"),
+      ("xt\n", "hello 8, ack 1, next"),
+    ] {
+      say(tool, text, 10)
+      expect events_in(tool.stdout()) == events
+      expect read_file_bytes("frames") == frames_in(tool.stdout())
+    }
+
+    tool.close_input()
+    expect tool.wait_for_exit(1ms) == 0
+  })
+}
+
+test "--live empties the frames at the start, but not if it's refused" with scenarios {
+  with_rooms(() => {
+    write_file("print", "Room 3")
+    for (arguments, exit_code) in [
+      ("label label --live -o frames", 2),
+      ("label - --live -o frames", 2),
+      ("label --live -o ./label", 2),
+      ("missing --live -o frames", 2),
+      ("print --live -o frames", 1),
+    ] {
+      result = run_command(arguments, input: "hello 8\n")
+      expect result.exit_code == exit_code and result.stdout == ""
+      expect read_file("frames") == "old" and read_file("label") == rooms
+    }
+
+    expect run_command("label --live -o frames").exit_code == 1 and read_file("frames") == ""
   })
 }
