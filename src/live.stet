@@ -1,24 +1,39 @@
 // Serves a display: acts on each event from standard input as soon as its line has arrived.
 import io
+import tasks
 import ./cells { Width }
 import ./events { Event }
 import ./labels { Label }
 import ./listener { Listener }
 import ./preview { Preview }
 import ./replay { Player }
+import ./timer { Timer, WaitMs }
 
-type Run { player: Player, preview: Preview, out: io.File? }
+// The clock is looked at after each read, so a flood of input holds it up for only this much.
+const max_read_bytes = 4096
 
-pub fn serve(take label: Label, width: Width?, take out: io.File?) {
-  var run = Run { player: Player.new(label), preview: Preview.new(), out }
+type Run { player: Player, preview: Preview, timer: Timer, out: io.File? }
+
+pub fn serve(take label: Label, width: Width?, wait_ms: WaitMs, take out: io.File?) {
+  var run = Run {
+    player: Player.new(label),
+    preview: Preview.new(),
+    timer: Timer.new(wait_ms),
+    out,
+  }
+
   var listener = Listener.new()
   if width is some(announced) { run.act(:hello(announced)) }
-  while io.read_stdin_chunk() is some(bytes) {
+  while read_input(run.timer.patience(Clock.monotonic())) is some(bytes) {
+    // Acting on these bytes may take a while, and an answer could arrive in time meanwhile.
+    read_at = Clock.monotonic()
     for byte in bytes {
       heard = listener.hear(byte) else continue
       if heard is :damaged(number, damage) { warn(number, "{damage}, so it counts as a reset") }
       run.act(heard.event())
     }
+
+    if run.timer.run_out(read_at) { run.act(:timeout) }
   }
 
   if not listener.partial.is_empty() {
@@ -28,14 +43,26 @@ pub fn serve(take label: Label, width: Width?, take out: io.File?) {
   run.finish()
 }
 
+// Returns no bytes if none came in time, and none at the end of the input.
+fn read_input(patience: Duration) -> List<u8>? {
+  match tasks.limit_waits(patience, () => Stdin.read(max_read_bytes)) {
+    :ok(bytes) => bytes
+    :timed_out | :canceled => List<u8>()  // Nothing cancels the run, so that's the time limit too.
+    :closed => none
+    :failed(reason) => fail io.Error { path: "standard input", reason }
+    :malformed => fail io.Error { path: "standard input", reason: :other }
+  }
+}
+
 fn Run.act(edit self, event: Event) {
   step = @player.play(event)
   if step.outcome is :sent(update) and @out is some(file) { file.add(update.frame) }
+  @timer.follow(step, Clock.monotonic())
   io.with_stdout(add => @preview.write_step(step, add))
 }
 
 fn Run.finish(take self) {
-  Run { player, preview, out } = take self
+  Run { player, preview, out, .. } = take self
   if take out is some(file) { file.close() }
   ends_acknowledged = player.finish()
   io.with_stdout(add => add(preview.closing_lines(ends_acknowledged)))

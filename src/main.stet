@@ -12,6 +12,7 @@ import ./labels { Label }
 import ./live
 import ./preview
 import ./replay
+import ./timer { WaitMs }
 
 // Turns a braille label into serial updates for a one-row display, and previews them.
 data Options {
@@ -20,12 +21,18 @@ data Options {
   width: Width?,         // in place of a log, go through every page on a display this wide
   out: cli.File?,        // save the frames here, as raw bytes
   live: Bool,            // act on events from standard input as they come; --width is the greeting
+  timeout: WaitMs?,      // live, how long to wait for an answer at first, by default 1000
 }
   where live or (log is none) != (width is none), "give either a LOG or --width",
-    not live or log is none, "--live reads standard input, and takes no LOG"
+    not live or log is none, "--live reads standard input, and takes no LOG",
+    live or timeout is none, "--timeout needs --live"
 
 Options is cli.Cli {
-  label as "LABEL", log as "LOG", width as "-w --width CELLS", out as "-o --out FILE"
+  label as "LABEL",
+  log as "LOG",
+  width as "-w --width CELLS",
+  out as "-o --out FILE",
+  timeout as "--timeout MS"
 }
 
 // A mistake in the label or the log.
@@ -132,7 +139,12 @@ fn run_live(options: Options) {
 
   label = read_label(options.label.path())
   out = create(options.out)
-  live.serve(label, options.width, out) catch replay.NoGreeting(e) {
+  live.serve(
+    label,
+    options.width,
+    options.timeout else timer.default_wait_ms,
+    out,
+  ) catch replay.NoGreeting(e) {
     fail InvalidInput { message: "{e}" }
   }
 }
