@@ -49,3 +49,4 @@
   input, and not the greeting for `--width`. As in a log, only the first line may have a byte order
   mark.
 - The record and the live frames outlast a killed run, but aren't synced against a power cut.
+- If a write to the record fails, that event isn't acted on, and any part of its line is cut off again.

@@ -12,14 +12,16 @@ import ./timer { Timer, WaitMs }
 // The clock is looked at after each read, so a flood of input holds it up for only this much.
 const max_read_bytes = 4096
 
-type Run { player: Player, preview: Preview, timer: Timer, out: io.File? }
+pub data Files { out: io.File?, record: io.File? }
 
-pub fn serve(take label: Label, width: Width?, wait_ms: WaitMs, take out: io.File?) {
+type Run { player: Player, preview: Preview, timer: Timer, files: Files }
+
+pub fn serve(take label: Label, width: Width?, wait_ms: WaitMs, take files: Files) {
   var run = Run {
     player: Player.new(label),
     preview: Preview.new(),
     timer: Timer.new(wait_ms),
-    out,
+    files,
   }
 
   var listener = Listener.new()
@@ -56,14 +58,26 @@ fn read_input(patience: Duration) -> List<u8>? {
 
 fn Run.act(edit self, event: Event) {
   step = @player.play(event)
-  if step.outcome is :sent(update) and @out is some(file) { file.add(update.frame) }
+  if @files.record is some(file) { keep(file, event) }
+  if step.outcome is :sent(update) and @files.out is some(file) { file.add(update.frame) }
   @timer.follow(step, Clock.monotonic())
   io.with_stdout(add => @preview.write_step(step, add))
 }
 
+fn keep(record: io.File, event: Event) {
+  whole_size = record.size()
+  record.add("{event}\n") catch failure {
+    // Part of a line would spoil the record as a log. If it can't be cut off, as in a pipe, the
+    // write's failure is still the one to report.
+    record.resize(whole_size) catch _ {}
+    fail failure
+  }
+}
+
 fn Run.finish(take self) {
-  Run { player, preview, out, .. } = take self
-  if take out is some(file) { file.close() }
+  Run { player, preview, files, .. } = take self
+  if take files.record is some(file) { file.close() }
+  if take files.out is some(file) { file.close() }
   ends_acknowledged = player.finish()
   io.with_stdout(add => add(preview.closing_lines(ends_acknowledged)))
 }

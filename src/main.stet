@@ -22,17 +22,20 @@ data Options {
   out: cli.File?,        // save the frames here, as raw bytes
   live: Bool,            // act on events from standard input as they come; --width is the greeting
   timeout: WaitMs?,      // live, how long to wait for an answer at first, by default 1000
+  record: cli.File?,     // live, keep the events here, as a log
 }
   where live or (log is none) != (width is none), "give either a LOG or --width",
     not live or log is none, "--live reads standard input, and takes no LOG",
-    live or timeout is none, "--timeout needs --live"
+    live or timeout is none, "--timeout needs --live",
+    live or record is none, "--record needs --live"
 
 Options is cli.Cli {
   label as "LABEL",
   log as "LOG",
   width as "-w --width CELLS",
   out as "-o --out FILE",
-  timeout as "--timeout MS"
+  timeout as "--timeout MS",
+  record as "--record FILE"
 }
 
 // A mistake in the label or the log.
@@ -128,6 +131,26 @@ fn would_feed_input(options: Options) -> Bool {
   io.is_same_file(out, "/dev/stdin") and io.stat(out)?.kind != :char_device
 }
 
+fn check_record(options: Options) {
+  record = options.record?.path() else return
+  if io.is_same_file(record, options.label.path()) or io.is_same_file(record, "/dev/stdin") {
+    fail cli.invalid("braille", "--record is one of the inputs")
+  }
+
+  if io.is_same_file(record, "/dev/stdout") {
+    fail cli.invalid("braille", "--record is where the preview goes")
+  }
+
+  if options.out is some(out) and is_same_place(record, out.path()) {
+    fail cli.invalid("braille", "--record is where the frames go")
+  }
+}
+
+// Neither has to exist yet.
+fn is_same_place(first: Path, second: Path) -> Bool {
+  io.is_same_file(first, second) or (io.is_within(first, second) and io.is_within(second, first))
+}
+
 fn run_live(options: Options) {
   if would_overwrite_input(options) or would_feed_input(options) {
     fail cli.invalid("braille", "--out is one of the inputs")
@@ -137,13 +160,16 @@ fn run_live(options: Options) {
     fail cli.invalid("braille", "--out is where the preview goes")
   }
 
+  check_record(options)
   label = read_label(options.label.path())
   out = create(options.out)
+  check_record(options)  // A link to a missing file only shows where it leads once that's made.
+  files = live.Files { out, record: create(options.record) }
   live.serve(
     label,
     options.width,
     options.timeout else timer.default_wait_ms,
-    out,
+    files,
   ) catch replay.NoGreeting(e) {
     fail InvalidInput { message: "{e}" }
   }
