@@ -37,6 +37,11 @@ pub fn Listener.new() -> Listener { Listener {} }
 
 // Returns what the line said, if this byte ends one that isn't empty or just a comment.
 pub fn Listener.hear(edit self, byte: u8) -> Heard? {
+  claim if byte != '\n' { succeeds and result is none }
+
+  // A bare ack could be a late answer, so it's never passed on.
+  claim if succeeds and result is some(heard) { heard.event() != :ack(none) }
+
   if byte != '\n' {
     if @partial.size <= max_line_bytes { @partial.push(byte) }
     return none

@@ -8,6 +8,7 @@ import ./listener { Listener }
 import ./preview { Preview }
 import ./replay { Player }
 import ./timer { Timer, WaitMs }
+import ./visits { row, visit_after }
 
 // The clock is looked at after each read, so a flood of input holds it up for only this much.
 const max_read_bytes = 4096
@@ -16,7 +17,18 @@ pub data Files { out: io.File?, record: io.File? }
 
 type Run { player: Player, preview: Preview, timer: Timer, files: Files }
 
+// The clock runs just while an answer is awaited, and the preview has the page that's due.
+spec fn is_in_step(run: Run) -> Bool {
+  visit = visit_after(run.player.label, run.player.log) else return run.timer.deadline is none
+  (run.timer.deadline is none) == visit.is_acknowledged
+    and run.preview.pins == row(run.player.label, visit)
+}
+
 pub fn serve(take label: Label, width: Width?, wait_ms: WaitMs, take files: Files) {
+  claim before Player.play(player, event) { identical(player.label, label) and event != :ack(none) }
+  claim never uses Player.play except [Run.act]
+  claim never uses files except [Run.act, io.File.close]
+
   var run = Run {
     player: Player.new(label),
     preview: Preview.new(),
@@ -27,9 +39,13 @@ pub fn serve(take label: Label, width: Width?, wait_ms: WaitMs, take files: File
   var listener = Listener.new()
   if width is some(announced) { run.act(:hello(announced)) }
   while read_input(run.timer.patience(Clock.monotonic())) is some(bytes) {
+    invariant is_in_step(run) and identical(run.player.label, old label)
+
     // Acting on these bytes may take a while, and an answer could arrive in time meanwhile.
     read_at = Clock.monotonic()
     for byte in bytes {
+      invariant is_in_step(run) and identical(run.player.label, old label)
+
       heard = listener.hear(byte) else continue
       if heard is :damaged(number, damage) { warn(number, "{damage}, so it counts as a reset") }
       run.act(heard.event())
@@ -57,14 +73,45 @@ fn read_input(patience: Duration) -> List<u8>? {
 }
 
 fn Run.act(edit self, event: Event) {
+  proved require is_in_step(self)
+  claim if succeeds { is_in_step(self) }
+  claim identical(@player.label, old @player.label)
+  claim Player.play.calls.size <= 1 and keep.calls.size <= 1 and send.calls.size <= 1
+  claim before Player.play(_, played) { played == event }
+  claim before keep(_, kept) { kept == event }
+
+  // A frame is the one that the event calls for, and isn't sent until the event is in the record.
+  claim before send(_, frame) {
+    (old @files.record is none or keep returned _)
+      and last Player.play returned step
+      and step.outcome is :sent(update)
+      and frame == update.frame
+  }
+
+  claim if succeeds and old @files.record is not none { keep returned _ }
+  claim if succeeds and old @files.out is not none {
+    last Player.play returned step and (step.outcome is not :sent(_) or send returned _)
+  }
+
+  claim never uses files except [keep, send]
+
   step = @player.play(event)
   if @files.record is some(file) { keep(file, event) }
-  if step.outcome is :sent(update) and @files.out is some(file) { file.add(update.frame) }
+  if step.outcome is :sent(update) and @files.out is some(file) { send(file, update.frame) }
   @timer.follow(step, Clock.monotonic())
   io.with_stdout(add => @preview.write_step(step, add))
 }
 
+fn send(out: io.File, frame: [u8]) {
+  claim before io.File.add(_, bytes) { bytes == frame }
+  claim if succeeds { io.File.add returned _ }
+
+  out.add(frame)
+}
+
 fn keep(record: io.File, event: Event) {
+  claim if succeeds { io.File.add returned _ }
+
   whole_size = record.size()
   record.add("{event}\n") catch failure {
     // Part of a line would spoil the record as a log. If it can't be cut off, as in a pipe, the

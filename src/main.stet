@@ -146,12 +146,39 @@ fn check_record(options: Options) {
   }
 }
 
-// Neither has to exist yet.
+// Neither has to exist yet. io.is_within would say too, but can't be proved not to panic.
 fn is_same_place(first: Path, second: Path) -> Bool {
-  io.is_same_file(first, second) or (io.is_within(first, second) and io.is_within(second, first))
+  if io.exists(first) { return io.is_same_file(first, second) }
+  first.name() == second.name() and folder_of(first).is_same_file(folder_of(second))
+}
+
+// The limits don't list the folder, so it can't be looked up by its own name.
+fn folder_of(path: Path) -> io.Stat {
+  match FileInfo.open_parent(path, :read) {
+    :ok(folder) => io.File.of(folder, path.display()).stat()
+    :failed(reason) => fail io.error(path, reason)
+  }
 }
 
 fn run_live(options: Options) {
+  // No file is emptied until the command line and the label have been accepted.
+  claim before file_changes.create(_, _) {
+    would_overwrite_input returned false
+      and would_feed_input returned false
+      and would_share_output returned false
+      and last check_record returned _
+      and read_label returned _
+  }
+
+  claim before read_label(path) { path == options.label.path() }
+  claim before live.serve(label, width, wait_ms, _) {
+    (last read_label returned read and identical(read, label))
+      and width == options.width
+      and wait_ms == (options.timeout else 1000)
+  }
+
+  claim never uses files except [files.read, file_changes.create, live.serve]
+
   if would_overwrite_input(options) or would_feed_input(options) {
     fail cli.invalid("braille", "--out is one of the inputs")
   }
