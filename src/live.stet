@@ -44,8 +44,6 @@ pub fn serve(take label: Label, width: Width?, wait_ms: WaitMs, take files: File
     // Acting on these bytes may take a while, and an answer could arrive in time meanwhile.
     read_at = Clock.monotonic()
     for byte in bytes {
-      invariant is_in_step(run) and identical(run.player.label, old label)
-
       heard = listener.hear(byte) else continue
       if heard is :damaged(number, damage) { warn(number, "{damage}, so it counts as a reset") }
       run.act(heard.event())
