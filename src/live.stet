@@ -38,7 +38,7 @@ pub fn serve(take label: Label, width: Width?, wait_ms: WaitMs, take files: File
 
   var listener = Listener.new()
   if width is some(announced) { run.act(:hello(announced)) }
-  while read_input(run.timer.patience(Clock.monotonic())) is some(bytes) {
+  while read_input(run.timer) is some(bytes) {
     invariant is_in_step(run) and identical(run.player.label, old label)
 
     // Acting on these bytes may take a while, and an answer could arrive in time meanwhile.
@@ -60,13 +60,18 @@ pub fn serve(take label: Label, width: Width?, wait_ms: WaitMs, take files: File
 }
 
 // Returns no bytes if none came in time, and none at the end of the input.
-fn read_input(patience: Duration) -> List<u8>? {
-  match tasks.limit_waits(patience, () => Stdin.read(max_read_bytes)) {
-    :ok(bytes) => bytes
-    :timed_out | :canceled => List<u8>()  // Nothing cancels the run, so that's the time limit too.
-    :closed => none
-    :failed(reason) => fail io.Error { path: "standard input", reason }
-    :malformed => fail io.Error { path: "standard input", reason: :other }
+fn read_input(clock: Timer) -> List<u8>? {
+  loop {
+    match tasks.limit_waits(clock.patience(Clock.monotonic()), () => Stdin.read(max_read_bytes)) {
+      :ok(bytes) => return bytes
+      :timed_out => return List<u8>()
+      :closed => return none
+      :failed(reason) => fail io.Error { path: "standard input", reason }
+      :malformed => fail io.Error { path: "standard input", reason: :other }
+
+      // On a busy machine, the time can pass before the read begins. An answer may be waiting.
+      :canceled => {}
+    }
   }
 }
 
