@@ -6,6 +6,9 @@
   feed isn't acted on until the display next speaks, and that message is lost with it.
 - **May the record share a file with standard error?** Here it may, since the ticket doesn't list
   that. But the warnings then spoil it as a log.
+- **What if an earlier run's answer is still on its way?** Each run numbers its updates from 1. So
+  after a quick restart with `--width`, an old `ack 1` would pass for the first page's. Here the
+  input is trusted to hold only answers to this run.
 
 ## Rules that must always hold
 1. Once the display acknowledges an update, its pins are exactly the page, blank to the end of the
@@ -49,4 +52,6 @@
   input, and not the greeting for `--width`. As in a log, only the first line may have a byte order
   mark.
 - The record and the live frames outlast a killed run, but aren't synced against a power cut.
+- If `--out` and the record meet only through a link to a missing file, the refusal leaves that file,
+  empty.
 - If a write to the record fails, that event isn't acted on, and any part of its line is cut off again.

@@ -2,7 +2,8 @@
 
 Pages an exhibit's label for a one-row refreshable braille display, and encodes each page as the
 shortest serial update: either the whole row, or just the stretches that changed. It replays a log
-of what the display said, saves the frames, and decodes them again into a preview.
+of what the display said, saves the frames, and decodes them again into a preview. With `--live`, it
+drives a display as the events arrive.
 
     stet build                                                # writes tmp/main
     tmp/main examples/bell.txt examples/visit.log -o tmp/frames
@@ -36,6 +37,29 @@ input.
 
 A new width keeps the visitor's place. It goes to the page that has the first cell of the page that
 was last turned to or acknowledged.
+
+## Driving a display live
+Put the port in raw mode with no echo, at the display's speed. Then use it for both the events and
+the frames:
+
+    stty -F /dev/ttyUSB0 9600 raw -echo clocal
+    tmp/main examples/bell.txt --live -o /dev/ttyUSB0 --record day.log < /dev/ttyUSB0
+
+Then switch the display on, so that it greets. If it's already on, add `--width 20`, which stands
+for `hello 20`. Each event is acted on as soon as its line has arrived, by the table above.
+
+- **The clock.** An update that isn't answered in `--timeout MS` (1 to 60000, by default 1000) gets
+  a `timeout`. Each time, the wait doubles, up to a minute. An accepted answer or a greeting puts it
+  back.
+- **Noise.** A damaged line counts as one `reset`, and standard error says which line and why.
+  That's a line that a log would refuse, that isn't UTF-8, that has over 1,000 bytes, or that's a
+  bare `ack`. If the greeting was damaged, switch the display off and on.
+- **The record.** `--record` keeps every event, each before its frame is sent.
+  `tmp/main examples/bell.txt day.log` then gives the same frames and preview. It needs a file of
+  its own. The record and `--out` are emptied at the start, so use a new name to keep yesterday's.
+- **The end.** When the input ends, the run prints its totals and exits with 0, or exits with 1 if
+  there was no greeting. A last line with no line feed is dropped, with a warning. A failed read or
+  write, as when the port is unplugged, exits with 2. Ctrl-C stops it with no totals.
 
 ## The frames
 
@@ -78,13 +102,27 @@ Proved, for every list of events:
 - The bytes to be saved are those frames, end to end. They come apart at the flags into the same
   frames, and hold no flow-control byte.
 
-Proved of the command: it parses all that it read from the files that were named, and plays that
+Proved of a run without `--live`: it parses all that it read from the files that were named, and plays that
 label with those events, or at the given `--width`. It saves and previews nothing until both are
-accepted. It never crashes, unless memory runs out.
+accepted.
+
+Proved of a live run, whatever the noise and timing:
+- The events that it acts on are played by the same rules as a log's, with the label that was named.
+  So what's proved above of their frames and pages holds for them. None is a bare `ack`.
+- Each frame is written once, and only after its event's write to the record has succeeded.
+- There's a deadline just while an answer is awaited. Only an update or its answer moves it, and the
+  wait doubles and goes back as described. That the run wakes at the deadline is only tested.
+- No more than 1,001 bytes of a line are kept.
+- No file is emptied until the checks of the command line have passed, and the label is accepted.
+
+With or without `--live`, it never crashes, unless memory runs out.
 
 Only tested:
 - Reading the log's text into events, the preview's text, and that the file gets those bytes, whole
   or not at all, and is never one of the inputs or the preview's own file or pipe.
+- Live: which lines are damaged, and that each is one reset; the record's text, and that it replays
+  to the same frames and preview; which files may not be shared; the exit codes; and that memory
+  stays level. test/live.py tries a pseudo-terminal, pipes, a kill and a flood of input.
 - That the checksum is the standard one and catches damage, and that a tie goes to the rewrite.
 - That the decoder in the proofs follows "The frames" above. test/display.py checks the built
   program against a separate display, on a long label and a long log.
@@ -92,6 +130,7 @@ Only tested:
   and changes of width, and that the visitor can read on once the line is mended.
 
 The log is trusted to list what the display said in the order that it said it, and a bare `ack` to
-answer the latest update. The command hasn't been tried on a real display.
+answer the latest update. Events have no checksum, so noise that turns one valid line into another,
+or into a comment, goes unnoticed. The command hasn't been tried on a real display.
 
 src/visits.stet says what a log calls for, and src/harms.stet what must never happen to a visitor.
