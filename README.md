@@ -110,8 +110,9 @@ Proved of a live run, whatever the noise and timing:
 - The events that it acts on are played by the same rules as a log's, with the label that was named.
   So what's proved above of their frames and pages holds for them. None is a bare `ack`.
 - Each frame is written once, and only after its event's write to the record has succeeded.
-- There's a deadline just while an answer is awaited. Only an update or its answer moves it, and the
-  wait doubles and goes back as described. That the run wakes at the deadline is only tested.
+- There's a deadline just while an answer is awaited. In the timer, only an update or its answer
+  moves it, and the wait doubles and goes back as described. That the run gives the timer the right
+  times, and makes a `timeout` when it runs out, is only tested.
 - No more than 1,001 bytes of a line are kept.
 - No file is emptied until the checks of the command line have passed, and the label is accepted.
 

@@ -79,6 +79,8 @@ fn Run.act(edit self, event: Event) {
   proved require is_in_step(self)
   claim if succeeds { is_in_step(self) }
   claim identical(@player.label, old @player.label)
+  claim (@files.record is none) == (old @files.record is none)
+  claim (@files.out is none) == (old @files.out is none)
   claim Player.play.calls.size <= 1 and keep.calls.size <= 1 and send.calls.size <= 1
   claim before Player.play(_, played) { played == event }
   claim before keep(_, kept) { kept == event }
@@ -106,7 +108,7 @@ fn Run.act(edit self, event: Event) {
 }
 
 fn send(out: io.File, frame: [u8]) {
-  claim before io.File.add(_, bytes) { bytes == frame }
+  claim before io.File.add(_, bytes) { bytes == frame and io.File.add never called }
   claim if succeeds { io.File.add returned _ }
 
   out.add(frame)
