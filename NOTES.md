@@ -1,14 +1,11 @@
 # Notes
 
 ## Open questions
-- **Should a live run give up on a line that never ends?** Here a line counts only at its line feed,
-  however long it is, since a last line without one has to be dropped. So a reset that lost its line
-  feed isn't acted on until the display next speaks, and that message is lost with it.
-- **May the record share a file with standard error?** Here it may, since the ticket doesn't list
-  that. But the warnings then spoil it as a log.
-- **What if an earlier run's answer is still on its way?** Each run numbers its updates from 1. So
-  after a quick restart with `--width`, an old `ack 1` would pass for the first page's. Here the
-  input is trusted to hold only answers to this run.
+- **Should `home` leave a page that the display hasn't acknowledged?** The ticket says that it goes
+  to the first page in one update, but rule 3 says that no button leaves such a page, and outranks
+  it. So here that page is rewritten, as for `next` and `previous`, and `home` has to be pressed
+  again once it's answered. Letting it leave would still need a rewrite (rule 2), and an exception
+  while an update's number is being repeated (rule 7).
 
 ## Rules that must always hold
 1. Once the display acknowledges an update, its pins are exactly the page, blank to the end of the
@@ -21,9 +18,12 @@
 6. No cell can be mistaken for the edge of a frame, or for flow control.
 7. A late answer is never taken for the answer to another page.
 8. All of those hold live too, whatever the noise and the timing.
-9. Replaying a greeted live run's record as a log gives the same frames and preview, byte for byte.
+9. Replaying a greeted live run's record as a log gives the same frames and preview, byte for byte,
+   with or without `home` in it.
 10. An event is in the record before its frame is sent.
 11. A live run's memory doesn't grow with the length of the run, or of a line.
+12. After going home, a visitor is shown the same pages, in the same order, as the first visitor at
+    that width.
 
 ## Other rules
 - Events before the first greeting are ignored, and a log with no greeting is refused.
@@ -33,6 +33,9 @@
   next page starts with a blank. A space at the end of a full row, or alone on a line, makes a blank
   page.
 - A button that points past the first or the last page sends nothing, if that page is acknowledged.
+  Nor does `home` on the first page. Until it's acknowledged, a page doesn't count as showing.
+- `home` on an unacknowledged first page rewrites it, and a new width then keeps the visitor at the
+  start. But while an update's number is being repeated, the place stays where it was (rule 7).
 - A reset keeps the page and the width. Update numbers carry on through resets and greetings.
 - If a patch and a rewrite are the same size, the rewrite is sent.
 - Turning to a page with the same cells still sends an update, with no stretches, to be acknowledged.
@@ -42,12 +45,14 @@
 - A mistake in the label or the log saves and previews nothing. `--out` may not be one of the inputs,
   or the file or pipe that the preview goes to.
 - Live, `--out` may be standard input only if it's a device, such as a port. The record may share
-  nothing, not even a device.
+  nothing, not even a device, with the label, the input, the frames, the preview or standard error.
 - Live, a run opens `--out` before it empties the record, and waits for a named pipe to have a reader.
 - Live, input that's already waiting is read before the clock runs out, up to 4,096 bytes of it. So
   a slow reader of the preview doesn't make an answer late.
 - A button, a reset or a `timeout` line that causes an update starts the clock again, with the wait
   as it stands.
+- Live, a line counts only at its line feed, however long it is. So a reset that lost its line feed
+  isn't acted on until the display next speaks, and that message is lost with it.
 - A line's 1,000 bytes include any comment and carriage return. Line numbers count every line of the
   input, and not the greeting for `--width`. As in a log, only the first line may have a byte order
   mark.
