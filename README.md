@@ -56,7 +56,8 @@ for `hello 20`. Each event is acted on as soon as its line has arrived, by the t
   bare `ack`. If the greeting was damaged, switch the display off and on.
 - **The record.** `--record` keeps every event, each before its frame is sent.
   `tmp/main examples/bell.txt day.log` then gives the same frames and preview. It needs a file of
-  its own. The record and `--out` are emptied at the start, so use a new name to keep yesterday's.
+  its own, which isn't where standard error goes. The record and `--out` are emptied at the start,
+  so use a new name to keep yesterday's.
 - **A quick restart.** Each run numbers its updates from 1, and trusts its input to hold only
   answers to this run. After a quick restart with `--width`, an old `ack 1` that's still on its way
   would pass for the first page's. So let the display go quiet before you start again.

@@ -141,6 +141,10 @@ fn check_record(options: Options) {
     fail cli.invalid("braille", "--record is where the preview goes")
   }
 
+  if io.is_same_file(record, "/dev/stderr") {
+    fail cli.invalid("braille", "--record is where standard error goes")
+  }
+
   if options.out is some(out) and is_same_place(record, out.path()) {
     fail cli.invalid("braille", "--record is where the frames go")
   }

@@ -5,6 +5,7 @@ import pty
 import re
 import select
 import signal
+import socket
 import subprocess
 import time
 import tty
@@ -132,6 +133,30 @@ def check_shared_files():
     assert replayed()[1] == contents("frames")
 
 
+def check_standard_error():
+    """Warnings never get into the record, and the refusal empties no file."""
+    message = b"--record is where standard error goes"
+    check_exit(2, message, '"$@" --record /dev/stderr')
+    check_exit(2, b"", '"$@" -w 8 --record /dev/null 2> /dev/null')
+    os.symlink("errors", "shortcut")
+    for name in ("errors", "shortcut", "/dev/stderr"):
+        write("errors", b"hello 8\n")
+        write("frames", b"old")
+        check_exit(2, b"", f'"$@" -w 8 -o frames --record {name} 2>> errors')
+        assert contents("errors").startswith(b"hello 8\n") and message in contents("errors")
+        assert contents("frames") == b"old"
+
+    # Standard error may go anywhere else, or be closed. A service's is often a socket.
+    for redirection in ("2> errors", "2> /dev/null", "2>&1", "2>&-"):
+        check_exit(0, b"", f'echo noise | "$@" -w 8 --timeout 60000 --record record {redirection}')
+        assert contents("record") == b"hello 8\nreset\n"
+    journal, errors = socket.socketpair()
+    with journal, errors:
+        command = [*LIVE, *PATIENT, "-w", "8", "--record", "record"]
+        subprocess.run(command, input=b"noise\n", stdout=DEVNULL, stderr=errors, check=True)
+        assert b"line 1" in journal.recv(1000) and contents("record") == b"hello 8\nreset\n"
+
+
 def check_failures():
     check_exit(2, b"standard input", '"$@" -w 8 < .')
     check_exit(2, b"the disk is full", '"$@" -w 8 > /dev/full')
@@ -175,5 +200,6 @@ check_kill()
 check_flood()
 check_slow_reader()
 check_shared_files()
+check_standard_error()
 check_failures()
 check_long_run()
