@@ -32,6 +32,7 @@ input.
 | `hello 20` | The display has 20 cells (from 1 to 255). The row is rewritten. |
 | `ack 3` | The display has applied update 3. Only the latest update's number counts. A bare `ack` stands for that one. |
 | `next`, `previous` | The page turns. If the current one wasn't acknowledged, it's rewritten instead. |
+| `home` | The label goes back to its first page in one update, unless it's there already. If the current page wasn't acknowledged, it's rewritten instead. |
 | `timeout` | No answer came in time. If one was due, the row is rewritten. |
 | `reset` | The display lost its pins. The row is rewritten. |
 

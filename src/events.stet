@@ -5,6 +5,7 @@ pub type Event =
   | hello(Width)
   | next
   | previous
+  | home
   | ack(u8?)  // With no number, it answers the latest update.
   | timeout
   | reset
@@ -15,6 +16,7 @@ pub Event is Shown {
       :hello(width) => "hello {width}"
       :next => "next"
       :previous => "previous"
+      :home => "home"
       :ack(some(number)) => "ack {number}"
       :ack(none) => "ack"
       :timeout => "timeout"
@@ -24,7 +26,7 @@ pub Event is Shown {
 }
 
 pub table Problem | message: Str {
-  unknown         | "expected hello WIDTH, next, previous, ack, ack NUMBER, timeout or reset"
+  unknown         | "expected hello WIDTH, next, previous, home, ack, ack NUMBER, timeout or reset"
   bad_width       | "hello needs a width from 1 to 255"
   bad_number      | "an ack's number is from 0 to 255"
   bad_ending      | "a line has to end with a line feed, and not just a carriage return"
@@ -60,6 +62,7 @@ fn parse_event(words: [Str]) -> Event {
     ["hello", digits] => :hello(parse_width(digits) else fail Problem.bad_width)
     ["next"] => :next
     ["previous"] => :previous
+    ["home"] => :home
     ["ack"] => :ack(none)
     ["ack", digits] => :ack(parse_number(digits) else fail Problem.bad_number)
     ["timeout"] => :timeout

@@ -18,7 +18,7 @@ test "an ack's number is one byte" {
 }
 
 test "any other line is refused" {
-  expect parse(each("nxet", "next 2", "hello 2 40", "NEXT")) fails InvalidLine {
+  expect parse(each("nxet", "next 2", "home 1", "hello 2 40", "NEXT")) fails InvalidLine {
     line: 1,
     problem: :unknown,
   }

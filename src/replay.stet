@@ -67,7 +67,7 @@ spec fn is_right(label: Label, before: Visit?, event: Event, outcome: Outcome) -
       and names_page(label, after, update)
       and encoder.is_shortest(update.frame, after.number, row(label, visit), row(label, after))
     :take_answer => outcome is :acknowledged
-    :nothing => if event is :next | :previous {
+    :nothing => if event is :next | :previous | :home {
       outcome is :no_such_page
     } else {
       outcome is :not_awaited
@@ -182,7 +182,7 @@ fn play(edit session: Session, event: Event) -> Outcome {
   }
 
   if session.state != state_before { return :acknowledged }
-  if event is :next | :previous { :no_such_page } else { :not_awaited }
+  if event is :next | :previous | :home { :no_such_page } else { :not_awaited }
 }
 
 spec fn sent_frames(steps: [Step]) -> [List<u8>] {

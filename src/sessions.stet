@@ -41,7 +41,7 @@ pub fn Session.row(self) -> List<u8> {
 
 // Returns the frame to send, if the event calls for one.
 pub fn Session.handle(edit self, event: Event) -> List<u8>? {
-  spec is_button = event is :next | :previous
+  spec is_button = event is :next | :previous | :home
   spec was_acknowledged = old @state == :acknowledged
   spec may_turn = is_button and was_acknowledged
   spec is_ack_missing = not was_acknowledged and (is_button or event is :timeout)
@@ -73,11 +73,12 @@ pub fn Session.handle(edit self, event: Event) -> List<u8>? {
 
   claim if result is some(frame) { frame.size <= encoder.max_frame_size }
 
-  // A button moves by one page, and only from a page that the visitor was shown.
+  // A button moves by one page or to the first, and only from a page that the visitor was shown.
   claim if @width == old @width {
     @page == match event {
       :next if may_turn => min(old @page + 1, @pages.size - 1)
       :previous if may_turn => max(old @page - 1, 0)
+      :home if may_turn => 0
       else => old @page
     }
   }
@@ -94,9 +95,10 @@ pub fn Session.handle(edit self, event: Event) -> List<u8>? {
       @rewrite()
     }
     :reset => @rewrite()
-    :next | :previous | :timeout if @state != :acknowledged => @rewrite()
+    :next | :previous | :home | :timeout if @state != :acknowledged => @rewrite()
     :next => @turn_to(@page + 1)
     :previous => @turn_to(@page - 1)
+    :home => if @page == 0 { none } else { @turn_to(0) }
     :timeout => none
     :ack(number) => {
       if @state == :sent and (number else @number) == @number {

@@ -31,6 +31,21 @@ test "a reset, a greeting or a missing acknowledgment rewrites the same page" {
   ) == ["R bell_one", "P bell_two", "R bell_two"]
 }
 
+test "home goes to the first page in one update, and the visitor reads on from there" {
+  expect played("hello 8, ack, next, ack, next, ack, home, ack 4, home, next")
+    == ["R bell_one", "P bell_two", "R end_____", "R bell_one", "P bell_two"]
+}
+
+test "home doesn't leave an unacknowledged page, or take it to be showing" {
+  expect played("hello 8, ack, next, home, ack 2, home, ack 4, home")
+    == ["R bell_one", "P bell_two", "R bell_two", "R bell_two", "P bell_one"]
+  expect played("hello 8, home") == ["R bell_one", "R bell_one"]
+}
+
+test "after home, a new width keeps the visitor at the start" {
+  expect played("hello 8, ack, next, ack, home{each("", ", ack")}, hello 5").last() == "R bell_"
+}
+
 test "a late answer to an earlier update doesn't count" {
   expect played("hello 8, {each("reset", "timeout")}, ack 1, next")
     == ["R bell_one", "R bell_one", "R bell_one"]

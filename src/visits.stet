@@ -21,9 +21,10 @@ pub spec type Duty = rewrite | turn(Int) | take_answer | nothing
 pub spec fn duty(label: Label, visit: Visit, event: Event) -> Duty {
   match event {
     :hello(_) | :reset => :rewrite
-    :next | :previous | :timeout if not visit.is_acknowledged => :rewrite
+    :next | :previous | :home | :timeout if not visit.is_acknowledged => :rewrite
     :next if visit.page + 1 < paginate(label, visit.width).size => :turn(visit.page + 1)
     :previous if visit.page > 0 => :turn(visit.page - 1)
+    :home if visit.page > 0 => :turn(0)
     :ack(number) if not visit.is_acknowledged and (number else visit.number) == visit.number =>
       :take_answer
     else => :nothing
