@@ -37,7 +37,7 @@ input.
 | `reset` | The display lost its pins. The row is rewritten. |
 
 A new width keeps the visitor's place. It goes to the page that has the first cell of the page that
-was last turned to or acknowledged.
+was last turned to or acknowledged. Once `home` has sent the first page, that's the start.
 
 ## Driving a display live
 Put the port in raw mode with no echo, at the display's speed. Then use it for both the events and

@@ -87,7 +87,13 @@ pub fn Session.handle(edit self, event: Event) -> List<u8>? {
   claim identical(@label, old @label)
   claim @width == if event is :hello(width) { width } else { old @width }
   claim @place
-    == if is_answer or (may_turn and @page != old @page) { @pages[@page].start } else { old @place }
+    == if is_answer or (may_turn and @page != old @page) {
+      @pages[@page].start
+    } else if event is :home and @page == 0 and @number != old @number {
+      0
+    } else {
+      old @place
+    }
 
   match event {
     :hello(width) => {
@@ -95,7 +101,13 @@ pub fn Session.handle(edit self, event: Event) -> List<u8>? {
       @rewrite()
     }
     :reset => @rewrite()
-    :next | :previous | :home | :timeout if @state != :acknowledged => @rewrite()
+    :next | :previous | :timeout if @state != :acknowledged => @rewrite()
+    :home if @state != :acknowledged => {
+      // A wider row may have left the place part way along the first page. It can only move with
+      // a new number, or a repeated one would stand for two pages of the narrower row.
+      if @page == 0 and @numbers_in_use < 256 { @place = 0 }
+      @rewrite()
+    }
     :next => @turn_to(@page + 1)
     :previous => @turn_to(@page - 1)
     :home => if @page == 0 { none } else { @turn_to(0) }

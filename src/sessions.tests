@@ -46,6 +46,11 @@ test "after home, a new width keeps the visitor at the start" {
   expect played("hello 8, ack, next, ack, home{each("", ", ack")}, hello 5").last() == "R bell_"
 }
 
+test "home moves the place to the start, even if a wider row has put it on the first page" {
+  on_one = "hello 5, ack, next, ack, hello 8{", timeout".repeat(each(0, 253))}"
+  expect played("{on_one}, home, hello 5").last() == "R bell_"
+}
+
 test "a late answer to an earlier update doesn't count" {
   expect played("hello 8, {each("reset", "timeout")}, ack 1, next")
     == ["R bell_one", "R bell_one", "R bell_one"]
@@ -75,6 +80,11 @@ test "a number that could still be answered isn't used for another update" {
   expect played("{jammed}, ack {each(1..256)}, next").last() == "R bell_two"
   expect played("{jammed}, ack 0, next").last() == "R end_____"
   expect played("{jammed}, ack 0, previous, ack 1, next").last() == "P bell_two"
+}
+
+test "home doesn't make a repeated number stand for another page" {
+  jammed = "hello 5, ack, next{", timeout".repeat(300)}"
+  expect played("{jammed}, hello 8, home, hello 5").last() == "R one__"
 }
 
 // What can happen on a bad line. The frames and the answers each keep their order.

@@ -44,6 +44,10 @@ pub spec fn next_visit(label: Label, visit: Visit, event: Event) -> Visit {
   }
 
   match duty(label, visit, event) {
+    :rewrite if event is :home and visit.page == 0 and number != visit.number => Visit {
+      ..sent,
+      place: 0,
+    }
     :rewrite => sent
     :turn(page) => Visit { ..sent, page, place: first_cell(label, Visit { ..visit, page }) }
     :take_answer => Visit {
