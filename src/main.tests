@@ -303,6 +303,7 @@ test "an accepted answer or a greeting puts the wait back, and nothing else chan
     ("ack 2\nnext\n", 400),
     ("timeout\n", 400),
     ("reset\n", 400),
+    ("home\n", 400),
     ("ack\n", 400),
   )
 

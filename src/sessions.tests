@@ -91,6 +91,7 @@ test "home doesn't make a repeated number stand for another page" {
 type Mishap =
   | press_next
   | press_previous
+  | press_home
   | time_out
   | deliver_frame
   | lose_frame
@@ -148,6 +149,7 @@ fn Exhibit.suffer(edit self, mishap: Mishap) {
   match mishap {
     :press_next => @tell(:next)
     :press_previous => @tell(:previous)
+    :press_home => @tell(:home)
     :time_out => @tell(:timeout)
     :deliver_frame => @deliver_frame()
     :lose_frame => _ = @frames.pop_front()
@@ -288,7 +290,7 @@ test "on a bad line with any label and changing displays, a visitor can read eve
   expect exhibit.shown.all(was_shown => was_shown)
 }
 
-fn outlast_silences(seed: u64) {
+fn outlast_silences(seed: u64, mishaps: [Mishap]) {
   var rng = random.new(seed)
   label = random_label(edit rng)
   widths = [random_width(edit rng), random_width(edit rng)]
@@ -309,7 +311,7 @@ fn outlast_silences(seed: u64) {
       match rng.below(10) {
         0..=2 => exhibit.swap_display(widths[rng.below(2)])
         3..=6 => exhibit.suffer(:deliver_answer)
-        else => exhibit.suffer(Mishap.all[rng.below(Mishap.all.size)])
+        else => exhibit.suffer(mishaps[rng.below(mishaps.size)])
       }
 
       exhibit.check()
@@ -320,10 +322,37 @@ fn outlast_silences(seed: u64) {
 test "once a number is repeated, an acknowledged page is still on the pins, whatever displays come" (
   seed: u64,
 ) {
-  outlast_silences(seed)
+  outlast_silences(seed, Mishap.all)
 }
 
-// A long search found this seed.
+// A long search found this seed, which draws from the mishaps other than the home key.
 test "a display may show and answer a page before its greeting is heard" {
-  outlast_silences(17092653009287749632)
+  outlast_silences(17092653009287749632, Mishap.all.filter(mishap => mishap != :press_home))
+}
+
+test "whatever came before, a visitor who goes home is shown what the first visitor was" (
+  seed: u64,
+  earlier: List<Event>,
+  later: List<Event>,
+) {
+  var rng = random.new(seed)
+  var session = Session.new(random_label(edit rng), random_width(edit rng))
+  _ = session.handle(:hello(session.width))
+  for _ in 0..rng.below(30) {
+    for event in [Event.ack(none), :next] { _ = session.handle(event) }
+  }
+
+  for event in earlier + [:ack(none), :home, :ack(none)] { _ = session.handle(event) }
+  var first = Session.new(session.label, session.width)
+  for event in [Event.hello(session.width), :ack(none)] { _ = first.handle(event) }
+
+  // The update numbers have carried on, so the display's answers have too.
+  lead = session.number -% first.number
+  for event in later {
+    renumbered = if event is :ack(some(number)) { Event.ack(number +% lead) } else { event }
+    expect session.row() == first.row()
+    expect (session.handle(renumbered) is none) == (first.handle(event) is none)
+  }
+
+  expect session.row() == first.row()
 }

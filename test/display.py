@@ -80,10 +80,12 @@ def expected_updates(lines, log):
             continue
         is_forced = name in ("hello", "reset") or not is_acknowledged
         if not is_forced:
-            turned = page + {"next": 1, "previous": -1, "timeout": 0}[name]
+            turned = {"next": page + 1, "previous": page - 1, "home": 0, "timeout": page}[name]
             if turned == page or turned not in range(len(pages)):
                 continue
             page, place = turned, sum(map(len, pages[:turned]))
+        if name == "home" and page == 0 and in_use < 256:
+            place = 0
         if in_use < 256:
             number, in_use = (number + 1) % 256, in_use + 1
         is_acknowledged = False
@@ -104,7 +106,9 @@ def random_events():
     choices = [
         (["next", "ack"], 400),
         (["previous", "ack"], 100),
+        (["home", "ack"], 5),
         ([random.choice(["next", "previous", "timeout", "reset", "ack"])], 400),
+        (["home"], 5),
         ([f"ack {random.randrange(256)}"], 200),
         ([f"hello {random.choice([1, 7, 12, 40, 255])}"], 20),
         (["timeout"] * 300, 1),
@@ -148,8 +152,17 @@ def check_log(lines, log):
         pins = row
 
 
+def check_home(lines, width):
+    """One visitor reads to the end of the label, and the next goes home and reads it all again."""
+    expected = [page.ljust(width, b"\0") for page in expected_pages(lines, width)]
+    visit = ["ack"] + ["next", "ack"] * (len(expected) - 1)
+    _, stream = run(lines, "-", log=[f"hello {width}", *visit, "home", *visit])
+    assert list(rows_shown(stream, width)) == expected * 2
+
+
 random.seed(1)
 lines = [b"\0".join(random_word() for _ in range(random.randint(1, 60))) for _ in range(1000)]
 for width in (1, 12, 40, 255):
     check_tour(lines, width)
+check_home(lines, 20)
 check_log(lines[:10], [event for _ in range(10_000) for event in random_events()])

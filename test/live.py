@@ -56,15 +56,15 @@ def check_port():
     ) as run:
         sent = b""
         try:
-            for said in (b"hello 8\r\n", b"ack 1\nnext\n", b"\xff\x00\x03\n"):
+            for said in (b"hello 8\r\n", b"ack 1\nnext\n", b"\xff\x00\x03\n", b"ack 3\nhome\n"):
                 os.write(display, said)
                 sent += read_frame(display)
         finally:
             os.close(display)  # The port is unplugged.
         preview, errors = run.communicate(timeout=30)
     assert run.returncode == 2 and b"line 4" in errors and b"standard input" in errors, errors
-    assert contents("record") == b"hello 8\nack 1\nnext\nreset\n"
-    assert replayed()[0].startswith(preview + b"\n3 updates") and replayed()[1] == sent
+    assert contents("record") == b"hello 8\nack 1\nnext\nreset\nack 3\nhome\n"
+    assert replayed()[0].startswith(preview + b"\n4 updates") and replayed()[1] == sent
 
 
 def check_kill():
