@@ -37,7 +37,8 @@ input.
 | `reset` | The display lost its pins. The row is rewritten. |
 
 A new width keeps the visitor's place. It goes to the page that has the first cell of the page that
-was last turned to or acknowledged. Once `home` has sent the first page, that's the start.
+was last turned to or acknowledged. Once `home` has sent the first page, that's the start, unless
+its update had to repeat a number (see "The frames").
 
 ## Driving a display live
 Put the port in raw mode with no echo, at the display's speed. Then use it for both the events and
@@ -90,9 +91,13 @@ Proved, for every list of events:
 - Each event is played once, in order, as the table above says. A list is refused only if it has no
   greeting. A greeting, a reset or a missing acknowledgment always sends a rewrite, which works from
   any pins.
-- A button moves by one page, and only from an acknowledged one. A new width keeps the visitor's
-  place. Nothing takes a visitor past a cell that wasn't on an acknowledged page, and `--width` goes
-  through every page in turn.
+- A button moves by one page, or for `home` to the first, and only from an acknowledged one. A new
+  width keeps the visitor's place. Nothing takes a visitor past a cell that wasn't on an
+  acknowledged page, and `--width` goes through every page in turn. A cell that an earlier visitor
+  was shown counts for that, since the display can't tell visitors apart.
+- After `home` on an acknowledged page, the visitor stays on the first page until `next`, whatever
+  the widths and resets. Once that page is acknowledged, any events give the same pages, in the same
+  order, as they would give the first visitor at that width. Only the update numbers differ.
 - The frames decode in order to the intended pages, blank to the end of the row. The preview decodes
   each of them once, in order, to that same row.
 - Whichever frames are lost, an acknowledged page is the one on the pins. That's for frames that

@@ -245,3 +245,74 @@ proof fn all_before_the_place_was_shown(label: Label, log: [Event], done: Int, c
   page_has_the_place(label, log, done - 1)
   all_before_the_place_was_shown(label, log, done - 1, cell)
 }
+
+// Whether the event at `home` is that key, pressed on an acknowledged page, and `next` isn't
+// pressed from then up to `end`.
+pub spec fn has_gone_home(label: Label, log: [Event], home: Int, end: Int) -> Bool {
+  0 <= home < end <= log.size
+    and log[home] == :home
+    and visit_after(label, log[..home]) is some(before)
+    and before.is_acknowledged
+    and every at in home..end { log[at] != :next }
+}
+
+// No resets, late answers or changes of width take a visitor who has gone home away from the start.
+pub proof fn home_stays_at_the_start(label: Label, log: [Event], home: Int, end: Int) {
+  require has_gone_home(label, log, home, end)
+  claim visit_after(label, log[..end]) is some(visit) and visit.page == 0 and visit.place == 0
+
+  acknowledged_page_starts_at_the_place(label, log, home)
+  if end > home + 1 { home_stays_at_the_start(label, log, home, end - 1) }
+}
+
+proof fn acknowledged_page_starts_at_the_place(label: Label, log: [Event], done: Int) {
+  require 0 <= done <= log.size
+  claim if visit_after(label, log[..done]) is some(visit) and visit.is_acknowledged {
+    visit.place == first_cell(label, visit)
+  }
+
+  if done > 0 { acknowledged_page_starts_at_the_place(label, log, done - 1) }
+}
+
+// What a display would say in place of this, if the update numbers were `lead` further on.
+pub spec fn renumbered(event: Event, lead: u8) -> Event {
+  if event is :ack(some(number)) { :ack(number +% lead) } else { event }
+}
+
+// Whether the log goes on from `start` as a first visitor's does once their first page is answered.
+pub spec fn repeats_first_visit(label: Label, log: [Event], start: Int, first: [Event]) -> Bool {
+  0 <= start <= log.size
+    and first.size == 2 + log.size - start
+    and visit_after(label, log[..start]) is some(visit)
+    and visit.is_acknowledged
+    and first[0] == :hello(visit.width)
+    and first[1] == :ack(1)
+    and every at in start..log.size {
+      log[at] == renumbered(first[2 + at - start], visit.number -% 1)
+    }
+}
+
+// Whatever came before, a visitor who has gone home is on the first visitor's page after each
+// event. Only the update numbers differ.
+pub proof fn home_gives_the_first_visitors_pages(
+  label: Label,
+  log: [Event],
+  home: Int,
+  start: Int,
+  first: [Event],
+  done: Int,
+) {
+  require has_gone_home(label, log, home, start), repeats_first_visit(label, log, start, first)
+  require start <= done <= log.size
+  claim visit_after(label, log[..start]) is some(at_home)
+    and visit_after(label, first[..2 + done - start]) is some(expected)
+    and visit_after(label, log[..done])
+      == Visit { ..expected, number: expected.number +% (at_home.number -% 1) }
+
+  if done == start {
+    home_stays_at_the_start(label, log, home, start)
+    prove visit_after(label, first[..1]) is not none
+  } else {
+    home_gives_the_first_visitors_pages(label, log, home, start, first, done - 1)
+  }
+}

@@ -2,6 +2,7 @@
 import io
 import tasks
 import ./cells { Width }
+import ./decoder
 import ./events { Event }
 import ./labels { Label }
 import ./listener { Listener }
@@ -101,6 +102,15 @@ fn Run.act(edit self, event: Event) {
   claim never uses files except [keep, send]
 
   step = @player.play(event)
+  prove if visit_after(@player.label, @player.log) is some(visit) {
+    pins = if event is :hello(width) { repeated_byte(0, width) } else { @preview.pins[..] }
+    if step.outcome is :sent(update) {
+      decoder.decode(pins, update.frame)?.row == row(@player.label, visit)
+    } else {
+      pins == row(@player.label, visit)
+    }
+  }
+
   if @files.record is some(file) { keep(file, event) }
   if step.outcome is :sent(update) and @files.out is some(file) { send(file, update.frame) }
   @timer.follow(step, Clock.monotonic())
