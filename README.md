@@ -81,6 +81,11 @@ for `hello 20`. Each event is acted on as soon as its line has arrived, by the t
   results**. If it doesn't match, the display keeps its pins and doesn't answer.
 
 ## What's proved, and what's tested
+The proofs take the events on trust. They assume that the program hears every reset and greeting,
+that events come in the order that the display said them, and that each answer is a true one to this
+run. A bare `ack` has to answer the latest update. Events have no checksum, so noise that turns one
+valid line into another, or into a comment, goes unnoticed, and can leave the pins blank or stale.
+
 Proved, for every label and width:
 - Reading a label keeps every cell of its text, in order, and where each line starts. It refuses
   just those texts with a line that holds anything else.
@@ -89,59 +94,60 @@ Proved, for every label and width:
 
 Proved, for every list of events:
 - Each event is played once, in order, as the table above says. A list is refused only if it has no
-  greeting. A greeting, a reset or a missing acknowledgment always sends a rewrite, which works from
-  any pins.
+  greeting. From the first greeting on, a greeting, a reset or a missing acknowledgment always sends
+  a rewrite, which works from any pins.
 - A button moves by one page, or for `home` to the first, and only from an acknowledged one. A new
   width keeps the visitor's place. Nothing takes a visitor past a cell that wasn't on an
-  acknowledged page, and `--width` goes through every page in turn. A cell that an earlier visitor
-  was shown counts for that, since the display can't tell visitors apart.
+  acknowledged page. That page may have been an earlier visitor's, since the display can't tell
+  visitors apart.
 - After `home` on an acknowledged page, the visitor stays on the first page until `next`, whatever
   the widths and resets. Once that page is acknowledged, any events give the same pages, in the same
   order, as they would give the first visitor at that width. Only the update numbers differ.
 - The frames decode in order to the intended pages, blank to the end of the row. The preview decodes
   each of them once, in order, to that same row.
-- Whichever frames are lost, an acknowledged page is the one on the pins. That's for frames that
-  arrive before the next event or never, and a display that answers with the latest number only when
-  it has applied the latest frame.
+- Whichever frames are lost, an acknowledged page is the one on the pins. The proof assumes that a
+  frame arrives before the next event or never, and that the display answers with the latest number
+  only once it has applied the latest frame. With delayed frames, this rule is only tested.
 - During one wait for an answer, an update's number never stands for two pages of the same width.
-- However late an answer is, it can only acknowledge the page that the display answered. That's for
-  a line that keeps frames and answers in order, and a display that answers only frames of its
-  width. That the page is then on the pins, after frames were delayed, is only tested.
-- No frame with the same number that the decoder accepts could make a page turn in fewer bytes,
-  escapes included.
+- However late an answer is, it can only acknowledge the page that the display answered. The proof
+  assumes that the line keeps frames in order, and that the display answers only frames of its width.
+- A page turn takes the fewest bytes that any valid frame with its number could, escapes included.
 - The bytes to be saved are those frames, end to end. They come apart at the flags into the same
   frames, and hold no flow-control byte.
 
-Proved of a run without `--live`: it parses all that it read from the files that were named, and plays that
-label with those events, or at the given `--width`. It saves and previews nothing until both are
-accepted.
+Proved of a run without `--live`:
+- It parses all that it read from the files that were named, and plays that label with those events.
+  With `--width`, it goes through every page in turn.
+- It saves and previews nothing until the label and the log are accepted.
 
-Proved of a live run, whatever the noise and timing:
+Proved of a live run:
 - The events that it acts on are played by the same rules as a log's, with the label that was named.
-  So what's proved above of their frames and pages holds for them. None is a bare `ack`.
-- Each frame is written once, and only after its event's write to the record has succeeded.
-- There's a deadline just while an answer is awaited. In the timer, only an update or its answer
-  moves it, and the wait doubles and goes back as described. That the run gives the timer the right
-  times, and makes a `timeout` when it runs out, is only tested.
+  So the rules above hold for those events, with the same assumptions. None is a bare `ack`.
+- Each frame is written once, and only after its event's write to the record has succeeded. That
+  the frames go to `--out`, and the events to `--record`, is only tested.
+- The clock runs just while an answer is awaited. Only an update or its answer moves the deadline,
+  and the wait doubles and goes back as described. That the clock is given the right times, and that
+  a `timeout` follows when it runs out, is only tested.
 - No more than 1,001 bytes of a line are kept.
-- No file is emptied until the checks of the command line have passed, and the label is accepted.
+- No file is emptied until the label is accepted, and the check for shared files has passed. But if
+  the record then can't be opened, `--out` has already been emptied.
 
 With or without `--live`, it never crashes, unless memory runs out.
 
 Only tested:
-- Reading the log's text into events, the preview's text, and that the file gets those bytes, whole
-  or not at all, and is never one of the inputs or the preview's own file or pipe.
-- Live: which lines are damaged, and that each is one reset; the record's text, and that it replays
-  to the same frames and preview; which files may not be shared; the exit codes; and that memory
-  stays level. test/live.py tries a pseudo-terminal, pipes, a kill and a flood of input.
+- Reading the log's text into events, and the preview's text.
+- That without `--live`, `--out` gets the frames, whole or not at all.
+- That a live run acts on each event that arrives, once and in order, and on `--width` as a
+  greeting. Also which lines are damaged, and that each is one reset.
+- The record's text, and that it replays to the same frames and preview.
+- Which files may not be shared, the exit codes, and that a live run's memory stays level.
+  test/live.py tries a pseudo-terminal, pipes, a kill and a flood of input.
 - That the checksum is the standard one and catches damage, and that a tie goes to the rewrite.
 - That the decoder in the proofs follows "The frames" above. test/display.py checks the built
   program against a separate display, on a long label and a long log.
 - Whole conversations on a line that delays frames and answers as well as losing them, with resets
   and changes of width, and that the visitor can read on once the line is mended.
 
-The log is trusted to list what the display said in the order that it said it, and a bare `ack` to
-answer the latest update. Events have no checksum, so noise that turns one valid line into another,
-or into a comment, goes unnoticed. The command hasn't been tried on a real display.
+The command hasn't been tried on a real display.
 
 src/visits.stet says what a log calls for, and src/harms.stet what must never happen to a visitor.
