@@ -1,7 +1,9 @@
 // What must never happen to a visitor, over a whole log. These claims don't say how the encoder
 // should act, so they would catch a mistake in the rules of visits.stet too.
 import ./decoder { decode }
+import ./encoder
 import ./events { Event }
+import ./flips
 import ./labels { Label }
 import ./paging { paginate }
 import ./replay { Step, follows }
@@ -80,6 +82,29 @@ proof fn display_keeps_up(label: Label, log: [Event], steps: [Step], lost: Set<I
   }
 
   if done > 0 { display_keeps_up(label, log, steps, lost, done - 1) }
+}
+
+// Whichever frames are lost, no one flipped bit in a patch makes the display accept a row that
+// isn't the page.
+pub proof fn no_flipped_bit_in_a_patch_raises_another_row(
+  label: Label,
+  log: [Event],
+  steps: [Step],
+  lost: Set<Int>,
+  at: Int,
+) {
+  require follows(label, log, steps), answers_truly(label, log, steps, lost), 0 <= at < log.size
+  claim if steps[at].outcome is :sent(update) {
+    visit_after(label, log[..at + 1]) is some(visit)
+      and (encoder.is_rewrite(update.frame, visit.number, row(label, visit))
+        or not flips.is_fragile(
+          update.frame,
+          display_after(steps[..at], lost).pins,
+          row(label, visit),
+        ))
+  }
+
+  display_keeps_up(label, log, steps, lost, at)
 }
 
 // Whether none of the events from `start` up to `end` is taken as an answer.
