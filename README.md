@@ -1,9 +1,9 @@
 # braille
 
 Pages an exhibit's label for a one-row refreshable braille display, and encodes each page as the
-shortest serial update: either the whole row, or just the stretches that changed. It replays a log
-of what the display said, saves the frames, and decodes them again into a preview. With `--live`, it
-drives a display as the events arrive.
+shortest serial update: either the whole row, or just the stretches that changed, if one flipped bit
+couldn't turn those into another row. It replays a log of what the display said, saves the frames,
+and decodes them again into a preview. With `--live`, it drives a display as the events arrive.
 
     stet build                                                # writes tmp/main
     tmp/main examples/bell.txt examples/visit.log -o tmp/frames
@@ -79,12 +79,21 @@ for `hello 20`. Each event is acted on as soon as its line has arrived, by the t
 - Between the two flags, `7e`, `7d`, `11` and `13` are sent as `7d` and then the byte xor `20`.
 - The checksum is CRC-16/X-25, low byte first, of the number and then **the whole row that
   results**. If it doesn't match, the display keeps its pins and doesn't answer.
+- A page turn sends the shortest frame, with one exception. If flipping some one bit between the
+  shortest patch's flags would let the display accept a row that isn't the page, the rewrite is sent.
+
+### What noise can still do
+- **No checksum catches all damage.** Two or more flipped bits, or bytes that are lost or added, can
+  get past this one. Nor is a rewrite tried for a single bit that makes it a patch, or cuts it in
+  two. The display then raises a wrong row and acknowledges it, with no warning.
+- **Events have no checksum.** Noise that turns one valid line into another, or into a comment, goes
+  unnoticed, and can leave the pins blank or stale.
 
 ## What's proved, and what's tested
 The proofs take the events on trust. They assume that the program hears every reset and greeting,
 that events come in the order that the display said them, and that each answer is a true one to this
-run. A bare `ack` has to answer the latest update. Events have no checksum, so noise that turns one
-valid line into another, or into a comment, goes unnoticed, and can leave the pins blank or stale.
+run. A bare `ack` has to answer the latest update. Apart from the rule about one flipped bit, they
+also assume that a frame arrives intact or not at all.
 
 Proved, for every label and width:
 - Reading a label keeps every cell of its text, in order, and where each line starts. It refuses
@@ -111,7 +120,11 @@ Proved, for every list of events:
 - During one wait for an answer, an update's number never stands for two pages of the same width.
 - However late an answer is, it can only acknowledge the page that the display answered. The proof
   assumes that the line keeps frames in order, and that the display answers only frames of its width.
-- A page turn takes the fewest bytes that any valid frame with its number could, escapes included.
+- No one flipped bit between a patch's flags makes the display accept a row that isn't the page,
+  from the whole frame or from any part of it. The proof has the same assumptions as for lost frames,
+  and tries each part on the pins that the patch was sent to.
+- A page turn takes the fewest bytes that any valid frame with its number could, escapes included,
+  unless one of the shortest frames has such a bit. Then it may be the rewrite.
 - The bytes to be saved are those frames, end to end. They come apart at the flags into the same
   frames, and hold no flow-control byte.
 
@@ -142,7 +155,8 @@ Only tested:
 - The record's text, and that it replays to the same frames and preview.
 - Which files may not be shared, the exit codes, and that a live run's memory stays level.
   test/live.py tries a pseudo-terminal, pipes, a kill and a flood of input.
-- That the checksum is the standard one and catches damage, and that a tie goes to the rewrite.
+- That the checksum is the standard one, that a tie goes to the rewrite, and that a page turn takes
+  under 10 ms at 255 cells.
 - That the decoder in the proofs follows "The frames" above. test/display.py checks the built
   program against a separate display, on a long label and a long log.
 - Whole conversations on a line that delays frames and answers as well as losing them, with resets

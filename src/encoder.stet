@@ -1,5 +1,6 @@
 // Builds the frame for one update.
 import ./decoder { Decoded, decode }
+import ./flips
 import ./patching
 import ./protocol { changes, checksum, overhead, patch_tag, rewrite_tag }
 import ./wire
@@ -23,6 +24,19 @@ pub spec fn is_shortest(sent: [u8], number: u8, before: [u8], after: [u8]) -> Bo
   }
 }
 
+// Whether the frame is the shortest, and a patch only if no flipped bit could make it leave another
+// row, or else is the rewrite that replaces a shortest frame that is that fragile.
+pub spec fn is_page_turn(sent: [u8], number: u8, before: [u8], after: [u8]) -> Bool {
+  if is_rewrite(sent, number, after) {
+    updates(sent, number, before, after) and any best: List<u8> {
+      is_shortest(best, number, before, after)
+        and (best.size == sent.size or flips.is_fragile(best, before, after))
+    }
+  } else {
+    is_shortest(sent, number, before, after) and not flips.is_fragile(sent, before, after)
+  }
+}
+
 pub spec fn updates(sent: [u8], number: u8, before: [u8], after: [u8]) -> Bool {
   decode(before, sent) is some(got) and got.number == number and got.row == after
 }
@@ -35,9 +49,23 @@ pub fn rewrite(number: u8, row: [u8]) -> List<u8> {
   frame(number, concat([[rewrite_tag], row]), row)
 }
 
+// The shortest frame, unless that's a patch that one flipped bit could turn into another row.
+pub fn page_turn(number: u8, before: [u8], after: [u8]) -> List<u8> {
+  require before.size == after.size, after.size <= 255
+  claim is_page_turn(result, number, before, after) and result.size <= max_frame_size
+
+  whole = rewrite(number, after)
+  best = shortest(number, before, after)
+  if best.size < whole.size and flips.withstands_any_flip(best, before, after) {
+    best
+  } else {
+    whole
+  }
+}
+
 // The shortest frame that takes the pins from `before` to `after`. A tie goes to the rewrite, which
 // doesn't depend on the pins.
-pub fn shortest(number: u8, before: [u8], after: [u8]) -> List<u8> {
+fn shortest(number: u8, before: [u8], after: [u8]) -> List<u8> {
   require before.size == after.size, after.size <= 255
   claim is_shortest(result, number, before, after) and result.size <= max_frame_size
 

@@ -65,7 +65,7 @@ spec fn is_right(label: Label, before: Visit?, event: Event, outcome: Outcome) -
     :rewrite => rewrites(label, after, outcome)
     :turn(_) => outcome is :sent(update)
       and names_page(label, after, update)
-      and encoder.is_shortest(update.frame, after.number, row(label, visit), row(label, after))
+      and encoder.is_page_turn(update.frame, after.number, row(label, visit), row(label, after))
     :take_answer => outcome is :acknowledged
     :nothing => if event is :next | :previous | :home {
       outcome is :no_such_page

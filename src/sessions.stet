@@ -62,11 +62,11 @@ pub fn Session.handle(edit self, event: Event) -> List<u8>? {
   }
 
   // A reset or a missing acknowledgment forces a rewrite. Any other frame turns the page from the
-  // acknowledged row, as briefly as it can be done.
+  // acknowledged row, as briefly as it can safely be done.
   claim if event is :hello(_) | :reset or is_ack_missing {
     result is some(frame) and encoder.is_rewrite(frame, @number, @row())
   } else if @page != old @page {
-    result is some(frame) and encoder.is_shortest(frame, @number, (old self).row(), @row())
+    result is some(frame) and encoder.is_page_turn(frame, @number, (old self).row(), @row())
   } else {
     result is none
   }
@@ -143,7 +143,7 @@ fn Session.turn_to(edit self, page: Int) -> List<u8>? {
   @page = page
   @place = @pages[page].start
   @begin_update()
-  encoder.shortest(@number, shown, @row())
+  encoder.page_turn(@number, shown, @row())
 }
 
 // If the numbers came round while they're all in use, a late answer could pass for the answer to a

@@ -1,6 +1,6 @@
 // Frames on the serial line. A frame is a flag, an escaped payload and another flag, as in PPP.
 
-const flag: u8 = 0x7e
+pub const flag: u8 = 0x7e
 const escape: u8 = 0x7d
 const escaped_bit: u8 = 0x20
 
@@ -105,7 +105,7 @@ pub fn unframe(bytes: [u8]) -> List<u8>? {
     if is_reserved(byte) != is_escaped { return none }
     proof escaped_join(payload, [byte])
     payload.push(byte)
-    at += byte_cost(byte)
+    at += if is_escaped { 2 } else { 1 }  // This loop takes twice as long with `byte_cost`.
   }
 
   payload

@@ -9,6 +9,7 @@ import itertools
 import os
 import random
 import re
+import resource
 import subprocess
 
 
@@ -160,9 +161,20 @@ def check_home(lines, width):
     assert list(rows_shown(stream, width)) == expected * 2
 
 
+def check_slowest_turns():
+    """The longest patches have the most bits to try: nearly every cell changes, and is escaped."""
+    lines = [bytes([cell]) * 252 + b"~~~" for cell in b"\x7d\x7e" * 100]
+    started = resource.getrusage(resource.RUSAGE_CHILDREN).ru_utime
+    preview, _ = run(lines, "--width", "255")
+    seconds = resource.getrusage(resource.RUSAGE_CHILDREN).ru_utime - started
+    assert preview.count(", patch, ") == len(lines) - 1
+    assert seconds / len(lines) < 0.010, f"{seconds} s for {len(lines)} pages"
+
+
 random.seed(1)
 lines = [b"\0".join(random_word() for _ in range(random.randint(1, 60))) for _ in range(1000)]
 for width in (1, 12, 40, 255):
     check_tour(lines, width)
 check_home(lines, 20)
+check_slowest_turns()
 check_log(lines[:10], [event for _ in range(10_000) for event in random_events()])
