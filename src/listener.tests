@@ -1,3 +1,5 @@
+import ./cells { Width }
+
 fn heard(input: [u8]) -> List<Heard> {
   var listener = Listener.new(), all = List<Heard>()
   for byte in input { all.push(listener.hear(byte) else continue) }
@@ -57,4 +59,34 @@ test "a line means what it would in a log, or else is a reset" (lines: List<List
   }
 
   expect heard(input).map(line => line.event()) == expected
+}
+
+type Noise = byte(u8) | piece(Piece)
+
+test "whatever damage comes before a greeting on its line, the greeting is heard" (
+  noise: List<Noise>,
+  width: Width,
+) {
+  ending = each("", "\r", " # swapped")
+  var line = List<u8>()
+  for item in noise {
+    match item {
+      :byte(byte) => if byte != '\n' { line.push(byte) }
+      :piece(piece) => line.extend(piece.text)
+    }
+  }
+
+  line.extend("hello {width}{ending}")
+
+  // A line that a log accepts isn't damaged, and means the same live.
+  logged = events.parse("\n" + (line.utf8() else "?")) catch _ { [Event.hello(width)] }
+  expected: List<Event> = if line.size > 1000 {
+    [:reset]
+  } else if logged == [:ack(none)] {
+    [:hello(width)]
+  } else {
+    logged
+  }
+
+  expect heard(concat(["\n", line, "\n"])).map(said => said.event()) == expected
 }
