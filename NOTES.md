@@ -5,6 +5,9 @@
   decoder. It refuses an escape before a byte that needs none, a bare `11` or `13`, and stretches
   that are empty or out of order. A display that lets those pass, or a driver that swallows `11` and
   `13`, could still accept a rare flipped bit. Guarding against that would cost more rewrites.
+- **Should a `hello` after a `#` rescue a damaged line?** Here it does, as in `ne?t # hello 5`, since
+  the noise before a greeting may hold a `#`. A line that's only a comment, or a valid event and a
+  comment, isn't damaged, and so never greets that way.
 
 ## Rules that must always hold
 1. Once the display acknowledges an update, its pins are exactly the page, blank to the end of the
@@ -21,7 +24,7 @@
    noticed: a damaged frame that still has the right checksum, or a line that becomes another valid
    line or a comment.
 9. Replaying a greeted live run's record as a log gives the same frames and preview, byte for byte,
-   with or without `home` in it.
+   with or without `home` or a rescued greeting in it.
 10. An event is in the record before its frame is sent.
 11. A live run's memory doesn't grow with the length of the run, or of a line.
 12. After going home, a visitor is shown the same pages, in the same order, as the first visitor at
@@ -58,7 +61,8 @@
 - A button, a reset or a `timeout` line that causes an update starts the clock again, with the wait
   as it stands.
 - Live, a line counts only at its line feed, however long it is. So a reset that lost its line feed
-  isn't acted on until the display next speaks, and that message is lost with it.
+  isn't acted on until the display next speaks, and that message is lost with it, unless it's a
+  greeting.
 - A line's 1,000 bytes include any comment and carriage return. Line numbers count every line of the
   input, and not the greeting for `--width`. As in a log, only the first line may have a byte order
   mark.

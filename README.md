@@ -55,7 +55,11 @@ for `hello 20`. Each event is acted on as soon as its line has arrived, by the t
   back.
 - **Noise.** A damaged line counts as one `reset`, and standard error says which line and why.
   That's a line that a log would refuse, that isn't UTF-8, that has over 1,000 bytes, or that's a
-  bare `ack`. If the greeting was damaged, switch the display off and on.
+  bare `ack`.
+- **Noise before a greeting.** A damaged line that's a valid greeting from its last `hello` to its
+  end, such as `nehello 20`, counts as that greeting instead, unless it has over 1,000 bytes.
+  Standard error says so, and the preview and the record show just `hello 20`. If the greeting itself
+  was damaged, switch the display off and on.
 - **The record.** `--record` keeps every event, each before its frame is sent.
   `tmp/main examples/bell.txt day.log` then gives the same frames and preview. It needs a file of
   its own, which isn't where standard error goes. The record and `--out` are emptied at the start,
@@ -151,7 +155,7 @@ Only tested:
 - Reading the log's text into events, and the preview's text.
 - That without `--live`, `--out` gets the frames, whole or not at all.
 - That a live run acts on each event that arrives, once and in order, and on `--width` as a
-  greeting. Also which lines are damaged, and that each is one reset.
+  greeting. Also which lines are damaged, and that each is one reset or a greeting.
 - The record's text, and that it replays to the same frames and preview.
 - Which files may not be shared, the exit codes, and that a live run's memory stays level.
   test/live.py tries a pseudo-terminal, pipes, a kill and a flood of input.

@@ -1,4 +1,5 @@
 // Reads what a live display says, a byte at a time, from a line that may be noisy.
+import ./cells { Width }
 import ./counts
 import ./events { Event }
 
@@ -10,7 +11,10 @@ pub type Listener {
 }
   claim @partial.size <= 1001
 
-pub type Heard = intact(Event) | damaged(line_number: Int, Damage)
+pub type Heard =
+  | intact(Event)
+  | rescued(line_number: Int, Width)  // a damaged line that ends in a greeting
+  | damaged(line_number: Int, Damage)
 
 pub type Damage = refused(events.Problem) | not_utf8 | too_long | bare_ack
 
@@ -25,10 +29,11 @@ pub Damage is Shown {
   }
 }
 
-// A damaged line may have been a reset, so it counts as one.
+// A damaged line may have been a reset, so it counts as one. A greeting rewrites the row too.
 pub fn Heard.event(self) -> Event {
   match self {
     :intact(event) => event
+    :rescued(_, width) => :hello(width)
     :damaged(_, _) => :reset
   }
 }
@@ -50,8 +55,27 @@ pub fn Listener.hear(edit self, byte: u8) -> Heard? {
   line = replace(edit @partial, [])
   number = @line_number
   @line_number = counts.add(number, 1)
-  event = parse(line, is_first: number == 1) catch damage { return :damaged(number, damage) }
+  event = parse(line, is_first: number == 1) catch damage {
+    if damage != :too_long and closing_greeting(line) is some(width) {
+      return :rescued(number, width)
+    }
+
+    return :damaged(number, damage)
+  }
+
   :intact(try event)
+}
+
+// A display that's switched on may send stray bytes first, or may have lost power part way through
+// a line. It greets only once, so that mustn't be lost.
+fn closing_greeting(line: [u8]) -> Width? {
+  for start in reverse 0..line.size {
+    if not line[start..].starts_with("hello") { continue }
+    event = parse(line[start..], is_first: false) catch _ { return none }
+    return if event is some(:hello(width)) { width } else { none }
+  }
+
+  none
 }
 
 fn parse(line: [u8], is_first: Bool) -> Event? {

@@ -23,6 +23,17 @@ test "a damaged line is one reset, which has its line's number" {
   expect all.map(line => line.event()) == [:reset, :reset, :reset, :reset, :next]
 }
 
+test "a damaged line greets only if it's a greeting from its last hello to its end" {
+  expect heard(concat([[0xff], "hello 8\nnext\rhello 9\nne?t # hello 10\n"]))
+    == [:rescued(1, 8), :rescued(2, 9), :rescued(3, 10)]
+  for ending in [" hello", " # hello", "next", "\rreset"] {
+    expect heard("\0hello 8{ending}\n").map(line => line.event()) == [:reset]
+  }
+
+  expect heard(concat(["hello 8 # ", [0xff], "\n"])) == [:damaged(1, :not_utf8)]
+  expect heard("# hello 8\nnext # hello 8\n") == [:intact(:next)]
+}
+
 test "a line may have 1,000 bytes before its line feed, whatever they are" {
   start = each("next #", "#", "", "next #é")
   ending = each("", "\r")
@@ -49,13 +60,26 @@ table Piece | text: Str {
   null      | "\0"
 }
 
-test "a line means what it would in a log, or else is a reset" (lines: List<List<Piece>>) {
+// What a damaged line of these pieces counts as.
+fn stand_in(pieces: [Piece]) -> Event {
+  start = pieces.find_last_where(piece => piece == :hello) else return :reset
+  logged = events.parse(pieces[start..].map(piece => piece.text).join("")) catch _ { return :reset }
+  logged[0]
+}
+
+test "a line means what it would in a log, or else is its last greeting or a reset" (
+  lines: List<List<Piece>>,
+) {
   var input = "", expected = List<Event>()
   for index, pieces in lines {
     line = pieces.map(piece => piece.text).join("") + "\n"
     input.add(line)
-    logged = events.parse("\n".repeat(index) + line) catch _ { [Event.reset] }
-    expected.extend(if line.size > 1001 or logged == [:ack(none)] { [Event.reset] } else { logged })
+    logged = events.parse("\n".repeat(index) + line) catch _ { [stand_in(pieces)] }
+    if line.size > 1001 {
+      expected.push(:reset)
+    } else {
+      expected.extend(if logged == [:ack(none)] { [stand_in(pieces)] } else { logged })
+    }
   }
 
   expect heard(input).map(line => line.event()) == expected

@@ -46,7 +46,13 @@ pub fn serve(take label: Label, width: Width?, wait_ms: WaitMs, take files: File
     read_at = Clock.monotonic()
     for byte in bytes {
       heard = listener.hear(byte) else continue
-      if heard is :damaged(number, damage) { warn(number, "{damage}, so it counts as a reset") }
+      match heard {
+        :intact(_) => {}
+        :rescued(number, _) =>
+          warn(number, "it's damaged, but ends in {heard.event()}, so it counts as a greeting")
+        :damaged(number, damage) => warn(number, "{damage}, so it counts as a reset")
+      }
+
       run.act(heard.event())
     }
 
