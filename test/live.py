@@ -111,6 +111,7 @@ def check_slow_reader():
 def check_exit(code, message, shell_line):
     done = subprocess.run(["sh", "-c", shell_line, "sh", *LIVE], stdin=DEVNULL, capture_output=True)
     assert done.returncode == code and message in done.stderr, (shell_line, done)
+    return done.stderr
 
 
 def check_shared_files():
@@ -157,6 +158,19 @@ def check_standard_error():
         assert b"line 1" in journal.recv(1000) and contents("record") == b"hello 8\nreset\n"
 
 
+def check_own_output():
+    """A run doesn't take its own preview or warnings for events."""
+    for redirection, message in ((">>", b"the preview goes"), ("2>>", b"standard error goes")):
+        write("day.log", b"hello 8\nnoise\n")
+        write("frames", b"old")
+        # The limit on a file's size stops a run that isn't refused.
+        line = f'ulimit -f 100; "$@" -o frames < day.log {redirection} day.log'
+        errors = check_exit(2, b"", line)
+        before, refusal = (contents("day.log") + errors).split(b"braille: ", 1)
+        assert before == b"hello 8\nnoise\n" and contents("frames") == b"old", line
+        assert refusal.startswith(b"standard input is where " + message), refusal[:200]
+
+
 def check_failures():
     check_exit(2, b"standard input", '"$@" -w 8 < .')
     check_exit(2, b"the disk is full", '"$@" -w 8 > /dev/full')
@@ -201,5 +215,6 @@ check_flood()
 check_slow_reader()
 check_shared_files()
 check_standard_error()
+check_own_output()
 check_failures()
 check_long_run()
