@@ -1,5 +1,6 @@
 #!/usr/bin/env python3
 """Runs the built program live, on what a simulation can't show: a port, pipes, a kill and memory."""
+import contextlib
 import os
 import pty
 import re
@@ -171,6 +172,66 @@ def check_own_output():
         assert refusal.startswith(b"standard input is where " + message), refusal[:200]
 
 
+def open_place(kind):
+    """Returns a descriptor for the run to read and write, and one for the other end.
+
+    If the run reads it, there's a damaged line, and then the input ends if it can.
+    """
+    if kind == "socket":
+        ours, theirs = socket.socketpair()
+        ours.send(b"noise\n")
+        ours.shutdown(socket.SHUT_WR)
+        return theirs.detach(), ours.detach()
+    if kind == "terminal":
+        ours, theirs = pty.openpty()
+        os.write(ours, b"noise\n\x04")
+        return theirs, ours
+    write("file", b"")
+    theirs, ours = (os.open(kind, os.O_RDWR | os.O_APPEND) for _ in range(2))
+    os.write(ours, b"noise\n")
+    return theirs, ours
+
+
+def is_refused_to_share(kind, *users):
+    """Runs with these streams and options on one place, and the others each on a file of its own."""
+    own = {"stdin": b"noise\n", "stdout": b"", "stderr": b"", "--out": b"old", "--record": b"old"}
+    for user, data in own.items():
+        write(f"own{user}", data)
+    command = ["sh", "-c", 'ulimit -f 100; exec "$@"', "sh", *LIVE, *PATIENT, "-w", "8"]
+    with contextlib.ExitStack() as stack:
+        shared, other_end = open_place(kind)
+        stack.callback(os.close, shared)
+        stack.callback(os.close, other_end)
+        for option in ("--out", "--record"):
+            command += [option, f"/dev/fd/{shared}" if option in users else f"own{option}"]
+        streams = {
+            name: shared if name in users else stack.enter_context(open(f"own{name}", "r+b"))
+            for name in ("stdin", "stdout", "stderr")
+        }
+        code = subprocess.run(command, pass_fds=[shared], timeout=30, **streams).returncode
+    if code == 0:
+        return False
+    assert code == 2 and contents("ownstdout") == b"", (kind, users, code)
+    assert contents("own--out") == contents("own--record") == b"old", (kind, users)
+    return True
+
+
+# The kinds of place that each pair may share. A file or a pipe would mix them up.
+MAY_SHARE = {
+    ("stdin", "stdout"): ("terminal", "socket"),
+    ("stdin", "stderr"): ("terminal", "socket"),
+    ("stdin", "--out"): ("terminal",),
+}
+
+
+def check_every_pair():
+    for output in ("stdout", "stderr", "--out", "--record"):
+        pair = ("stdin", output)
+        for kind in ("file", "pipe", "terminal", "socket"):
+            is_allowed = kind in MAY_SHARE.get(pair, ())
+            assert is_refused_to_share(kind, *pair) != is_allowed, (kind, pair)
+
+
 def check_failures():
     check_exit(2, b"standard input", '"$@" -w 8 < .')
     check_exit(2, b"the disk is full", '"$@" -w 8 > /dev/full')
@@ -215,6 +276,7 @@ check_flood()
 check_slow_reader()
 check_shared_files()
 check_standard_error()
+check_every_pair()
 check_own_output()
 check_failures()
 check_long_run()
