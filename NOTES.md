@@ -30,6 +30,7 @@
 12. After going home, a visitor is shown the same pages, in the same order, as the first visitor at
     that width.
 13. No one flipped bit between a patch's flags makes the display accept a row that isn't the page.
+14. A live run never reads its own output from a file or a pipe.
 
 ## Other rules
 - Events before the first greeting are ignored, and a log with no greeting is refused.

@@ -131,6 +131,22 @@ fn would_feed_input(options: Options) -> Bool {
   io.is_same_file(out, "/dev/stdin") and io.stat(out)?.kind != :char_device
 }
 
+// A terminal, a port or a socket may serve both ways. A file or a pipe gives back what's written.
+fn would_read_back(output: Path) -> Bool {
+  io.is_same_file(output, "/dev/stdin")
+    and io.stat(output)?.kind is not some(:char_device | :socket)
+}
+
+fn check_streams() {
+  if would_read_back("/dev/stdout") {
+    fail cli.invalid("braille", "standard input is where the preview goes")
+  }
+
+  if would_read_back("/dev/stderr") {
+    fail cli.invalid("braille", "standard input is where standard error goes")
+  }
+}
+
 fn check_record(options: Options) {
   record = options.record?.path() else return
   if io.is_same_file(record, options.label.path()) or io.is_same_file(record, "/dev/stdin") {
@@ -170,10 +186,13 @@ fn run_live(options: Options) {
     would_overwrite_input returned false
       and would_feed_input returned false
       and would_share_output returned false
+      and check_streams returned _
       and last check_record returned _
       and read_label returned _
   }
 
+  // Nor is any event read, even if there's no file to empty.
+  claim before live.serve(_, _, _, _) { check_streams returned _ }
   claim before read_label(path) { path == options.label.path() }
   claim before live.serve(label, width, wait_ms, _) {
     (last read_label returned read and identical(read, label))
@@ -191,6 +210,7 @@ fn run_live(options: Options) {
     fail cli.invalid("braille", "--out is where the preview goes")
   }
 
+  check_streams()
   check_record(options)
   label = read_label(options.label.path())
   out = create(options.out)
