@@ -172,6 +172,20 @@ def check_own_output():
         assert refusal.startswith(b"standard input is where " + message), refusal[:200]
 
 
+def check_warnings_in_frames():
+    message = b"--out is where standard error goes"
+    for redirection, kept in (("2>", b""), ("2>>", b"old")):
+        write("frames", b"old")
+        check_exit(2, b"", f'echo noise | "$@" -w 8 -o frames {redirection} frames')
+        assert contents("frames").startswith(kept + b"braille: " + message)
+    check_exit(2, message, 'echo noise | "$@" --width 8 -o /dev/stderr')
+    check_exit(0, b"", 'echo noise | "$@" -w 8 -o /dev/null 2> /dev/null')
+
+    # Without --live, a run that saves frames has no warnings.
+    done = subprocess.run([*COMMAND, "-w", "8", "-o", "/dev/stderr"], capture_output=True)
+    assert done.returncode == 0 and done.stderr.startswith(b"\x7e\x01R"), done
+
+
 def open_place(kind):
     """Returns a descriptor for the run to read and write, and one for the other end.
 
@@ -278,5 +292,6 @@ check_shared_files()
 check_standard_error()
 check_every_pair()
 check_own_output()
+check_warnings_in_frames()
 check_failures()
 check_long_run()
