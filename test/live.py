@@ -1,6 +1,7 @@
 #!/usr/bin/env python3
 """Runs the built program live, on what a simulation can't show: a port, pipes, a kill and memory."""
 import contextlib
+import itertools
 import os
 import pty
 import re
@@ -230,18 +231,23 @@ def is_refused_to_share(kind, *users):
     return True
 
 
-# The kinds of place that each pair may share. A file or a pipe would mix them up.
+KINDS = ("file", "pipe", "terminal", "socket")
+USERS = ("stdin", "stdout", "stderr", "--out", "--record")
+
+# The kinds of place that each pair may share. Any other would spoil one with the other.
 MAY_SHARE = {
     ("stdin", "stdout"): ("terminal", "socket"),
     ("stdin", "stderr"): ("terminal", "socket"),
     ("stdin", "--out"): ("terminal",),
+    ("stdout", "stderr"): KINDS,
+    ("stdout", "--out"): ("terminal",),
+    ("stderr", "--out"): ("terminal",),
 }
 
 
 def check_every_pair():
-    for output in ("stdout", "stderr", "--out", "--record"):
-        pair = ("stdin", output)
-        for kind in ("file", "pipe", "terminal", "socket"):
+    for pair in itertools.combinations(USERS, 2):
+        for kind in KINDS:
             is_allowed = kind in MAY_SHARE.get(pair, ())
             assert is_refused_to_share(kind, *pair) != is_allowed, (kind, pair)
 
