@@ -30,7 +30,8 @@
 12. After going home, a visitor is shown the same pages, in the same order, as the first visitor at
     that width.
 13. No one flipped bit between a patch's flags makes the display accept a row that isn't the page.
-14. A live run never reads its own output from a file or a pipe.
+14. A live run never reads its own output from a file or a pipe, or writes a warning into the frames'
+    file or pipe.
 
 ## Other rules
 - Events before the first greeting are ignored, and a log with no greeting is refused.
@@ -54,8 +55,10 @@
   isn't an error.
 - A mistake in the label or the log saves and previews nothing. `--out` may not be one of the inputs,
   or the file or pipe that the preview goes to.
-- Live, `--out` may be standard input only if it's a device, such as a port. The record may share
-  nothing, not even a device, with the label, the input, the frames, the preview or standard error.
+- Live, `--out` may be standard input or standard error only if it's a device, such as a port. A
+  socket isn't one. The record may share nothing, not even a device, with the label, the input, the
+  frames, the preview or standard error.
+- A refusal's own message goes to standard error, even if that's the file that was shared.
 - Live, a run opens `--out` before it empties the record, and waits for a named pipe to have a reader.
 - Live, input that's already waiting is read before the clock runs out, up to 4,096 bytes of it. So
   a slow reader of the preview doesn't make an answer late.

@@ -66,6 +66,7 @@ for `hello 20`. Each event is acted on as soon as its line has arrived, by the t
   so use a new name to keep yesterday's.
 - **Shared files.** A run is refused, with exit code 2, if its preview or standard error goes to the
   file or pipe that its events come from. A terminal, a port or a socket may serve both ways.
+  It's also refused if `--out` is the file or pipe that the preview or standard error goes to.
 - **A quick restart.** Each run numbers its updates from 1, and trusts its input to hold only
   answers to this run. After a quick restart with `--width`, an old `ack 1` that's still on its way
   would pass for the first page's. So let the display go quiet before you start again.

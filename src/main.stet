@@ -76,11 +76,16 @@ fn would_overwrite_input(options: Options) -> Bool {
     or (options.log is some(log) and io.is_same_file(out, log.path() else "/dev/stdin"))
 }
 
-// A device, such as /dev/null, keeps neither the frames nor the preview, and may take both.
-fn would_share_output(options: Options) -> Bool {
+// A file or a pipe would mix the frames with the stream. A device may serve both: /dev/null keeps
+// neither, and a port carries frames one way and events the other.
+fn would_mix_frames(options: Options, stream: Path) -> Bool {
   out = options.out?.path() else return false
-  io.is_same_file(out, "/dev/stdout") and io.stat(out)?.kind != :char_device
+  io.is_same_file(out, stream) and io.stat(out)?.kind != :char_device
 }
+
+fn would_feed_input(options: Options) -> Bool { would_mix_frames(options, "/dev/stdin") }
+fn would_share_output(options: Options) -> Bool { would_mix_frames(options, "/dev/stdout") }
+fn would_share_warnings(options: Options) -> Bool { would_mix_frames(options, "/dev/stderr") }
 
 fn run(options: Options) {
   proved require not options.live
@@ -123,12 +128,6 @@ fn run(options: Options) {
   played = replay.run(label, log) catch e { fail InvalidInput { message: "log: {e}" } }
   if options.out is some(out) { io.save_or_print(out.path(), add => add(played.frames())) }
   io.with_stdout(add => preview.write(played, add))
-}
-
-// A port carries frames one way and events the other. A file or a pipe would mix them.
-fn would_feed_input(options: Options) -> Bool {
-  out = options.out?.path() else return false
-  io.is_same_file(out, "/dev/stdin") and io.stat(out)?.kind != :char_device
 }
 
 // A terminal, a port or a socket may serve both ways. A file or a pipe gives back what's written.
@@ -186,6 +185,7 @@ fn run_live(options: Options) {
     would_overwrite_input returned false
       and would_feed_input returned false
       and would_share_output returned false
+      and would_share_warnings returned false
       and check_streams returned _
       and last check_record returned _
       and read_label returned _
@@ -208,6 +208,10 @@ fn run_live(options: Options) {
 
   if would_share_output(options) {
     fail cli.invalid("braille", "--out is where the preview goes")
+  }
+
+  if would_share_warnings(options) {
+    fail cli.invalid("braille", "--out is where standard error goes")
   }
 
   check_streams()
