@@ -1,6 +1,7 @@
 #!/usr/bin/env python3
 """Runs the built program live, on what a simulation can't show: a port, pipes, a kill and memory."""
 import contextlib
+import fcntl
 import itertools
 import os
 import pty
@@ -9,6 +10,7 @@ import select
 import signal
 import socket
 import subprocess
+import termios
 import time
 import tty
 from subprocess import DEVNULL, PIPE
@@ -252,6 +254,32 @@ def check_every_pair():
             assert is_refused_to_share(kind, *pair) != is_allowed, (kind, pair)
 
 
+def check_refused_at_terminal(message, shell_line):
+    """In the line, $T is the name of the shell's own terminal, which is also its /dev/tty."""
+    write("frames", b"old")
+    screen, terminal = pty.openpty()
+    done = subprocess.run(
+        ["sh", "-c", shell_line, "sh", *LIVE, *PATIENT, "-w", "8"],
+        stdin=DEVNULL,
+        capture_output=True,
+        env={**os.environ, "T": os.ttyname(terminal)},
+        start_new_session=True,
+        preexec_fn=lambda: fcntl.ioctl(terminal, termios.TIOCSCTTY, 0),
+        timeout=30,
+    )
+    os.write(terminal, b"\0")
+    said = done.stdout + done.stderr + read_until(screen, lambda data: data.endswith(b"\0"))
+    os.close(screen)
+    os.close(terminal)
+    assert done.returncode == 2 and said.startswith(b"braille: " + message), (shell_line, said)
+    assert contents("frames") == b"old", shell_line
+
+
+def check_terminal_as_record():
+    line = 'echo noise | "$@" -o frames --record /dev/tty > $T 2> $T'
+    check_refused_at_terminal(b"--record is the terminal", line)
+
+
 def check_failures():
     check_exit(2, b"standard input", '"$@" -w 8 < .')
     check_exit(2, b"the disk is full", '"$@" -w 8 > /dev/full')
@@ -299,5 +327,6 @@ check_standard_error()
 check_every_pair()
 check_own_output()
 check_warnings_in_frames()
+check_terminal_as_record()
 check_failures()
 check_long_run()
