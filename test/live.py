@@ -258,6 +258,7 @@ def check_refused_at_terminal(message, shell_line):
     """In the line, $T is the name of the shell's own terminal, which is also its /dev/tty."""
     write("frames", b"old")
     screen, terminal = pty.openpty()
+    os.write(screen, b"\x04")  # If the run reads the terminal, its input ends.
     done = subprocess.run(
         ["sh", "-c", shell_line, "sh", *LIVE, *PATIENT, "-w", "8"],
         stdin=DEVNULL,
@@ -278,6 +279,23 @@ def check_refused_at_terminal(message, shell_line):
 def check_terminal_as_record():
     line = 'echo noise | "$@" -o frames --record /dev/tty > $T 2> $T'
     check_refused_at_terminal(b"--record is the terminal", line)
+
+
+def check_every_name_of_terminal():
+    os.symlink("/dev/tty", "screen")
+    os.symlink("screen", "monitor")
+    aliases = ("/dev/tty", "/dev/../dev/tty", "screen", "monitor", "/dev/fd/3 3> /dev/tty")
+    for name in ("$T", *aliases):
+        for user in ("-o frames < $T", "-o frames > $T", "-o frames 2> $T", "-o $T"):
+            check_refused_at_terminal(b"--record is ", f'"$@" {user} --record {name}')
+
+    # /dev/tty is refused even if nothing else uses the terminal, or there isn't one.
+    for name in aliases:
+        check_refused_at_terminal(b"--record is the terminal", f'"$@" -o frames --record {name}')
+    command = [*LIVE, "-w", "8", "-o", "frames", "--record", "/dev/tty"]
+    done = subprocess.run(command, stdin=DEVNULL, capture_output=True, start_new_session=True)
+    assert done.returncode == 2 and b"--record is the terminal" in done.stderr, done
+    assert contents("frames") == b"old"
 
 
 def check_failures():
@@ -327,6 +345,7 @@ check_standard_error()
 check_every_pair()
 check_own_output()
 check_warnings_in_frames()
+check_every_name_of_terminal()
 check_terminal_as_record()
 check_failures()
 check_long_run()
