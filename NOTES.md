@@ -8,6 +8,9 @@
 - **Should a `hello` after a `#` rescue a damaged line?** Here it does, as in `ne?t # hello 5`, since
   the noise before a greeting may hold a `#`. A line that's only a comment, or a valid event and a
   comment, isn't damaged, and so never greets that way.
+- **Should the record be refused as any terminal?** `--record "$(tty)" > /dev/tty` still shares one,
+  since nothing that the program may read says which terminal `/dev/tty` stands for. The ticket names
+  only `/dev/tty` as the record, so another terminal is still allowed.
 
 ## Rules that must always hold
 1. Once the display acknowledges an update, its pins are exactly the page, blank to the end of the
@@ -57,7 +60,7 @@
   or the file or pipe that the preview goes to.
 - Live, `--out` may be standard input or standard error only if it's a device, such as a port. A
   socket isn't one. The record may share nothing, not even a device, with the label, the input, the
-  frames, the preview or standard error.
+  frames, the preview or standard error. It's never `/dev/tty`, even if nothing else uses that.
 - A refusal's own message goes to standard error, even if that's the file that was shared.
 - Live, a run opens `--out` before it empties the record, and waits for a named pipe to have a reader.
 - Live, input that's already waiting is read before the clock runs out, up to 4,096 bytes of it. So

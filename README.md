@@ -62,8 +62,8 @@ for `hello 20`. Each event is acted on as soon as its line has arrived, by the t
   was damaged, switch the display off and on.
 - **The record.** `--record` keeps every event, each before its frame is sent.
   `tmp/main examples/bell.txt day.log` then gives the same frames and preview. It needs a file of
-  its own, which isn't where standard error goes. The record and `--out` are emptied at the start,
-  so use a new name to keep yesterday's.
+  its own, which isn't `/dev/tty` or where standard error goes. The record and `--out` are emptied at
+  the start, so use a new name to keep yesterday's.
 - **Shared files.** A run is refused, with exit code 2, if its preview or standard error goes to the
   file or pipe that its events come from. A terminal, a port or a socket may serve both ways.
   It's also refused if `--out` is the file or pipe that the preview or standard error goes to.

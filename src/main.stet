@@ -160,6 +160,14 @@ fn check_record(options: Options) {
     fail cli.invalid("braille", "--record is where standard error goes")
   }
 
+  // It stands for the run's terminal, but never compares equal to that terminal's own name.
+  if io.is_same_file(record, "/dev/tty") {
+    fail cli.invalid(
+      "braille",
+      "--record is the terminal, which the preview and warnings may share",
+    )
+  }
+
   if options.out is some(out) and is_same_place(record, out.path()) {
     fail cli.invalid("braille", "--record is where the frames go")
   }
