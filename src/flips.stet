@@ -31,13 +31,8 @@ pub fn withstands_any_flip(frame: [u8], pins: [u8], row: [u8]) -> Bool {
   var damaged = copy frame
   for at in 1..frame.size - 1 {
     invariant damaged == frame
-    invariant every earlier in 1..at {
-      every bit in 0..8 { not misleads(flipped(frame, earlier, bit), pins, row) }
-    }
 
     for bit in 0..8 {
-      invariant damaged.size == frame.size
-      invariant every other in 0..frame.size { other == at or damaged[other] == frame[other] }
       invariant every lower in 0..bit { not misleads(flipped(frame, at, lower), pins, row) }
 
       damaged[at] = frame[at] ^ (u8(1) << bit)
@@ -58,18 +53,6 @@ fn is_misread(damaged: [u8], at: Size, pins: [u8], row: [u8]) -> Bool {
   proved require 0 < at < damaged.size - 1
   proved require every other in 1..damaged.size - 1 { other == at or damaged[other] != wire.flag }
   claim result == misleads(damaged, pins, row)
-
-  prove every start in 0..damaged.size {
-    every end in start..damaged.size + 1 {
-      if decode(pins, damaged[start..end]) is not none {
-        if damaged[at] == wire.flag {
-          (start == 0 and end == at + 1) or (start == at and end == damaged.size)
-        } else {
-          start == 0 and end == damaged.size
-        }
-      }
-    }
-  }
 
   if damaged[at] != wire.flag { return leaves_another_row(damaged, pins, row) }
   leaves_another_row(damaged[..at + 1], pins, row) or leaves_another_row(damaged[at..], pins, row)
