@@ -5,12 +5,12 @@
   decoder. It refuses an escape before a byte that needs none, a bare `11` or `13`, and stretches
   that are empty or out of order. A display that lets those pass, or a driver that swallows `11` and
   `13`, could still accept a rare flipped bit. Guarding against that would cost more rewrites.
-- **Should a `hello` after a `#` rescue a damaged line?** Here it does, as in `ne?t # hello 5`, since
-  the noise before a greeting may hold a `#`. A line that's only a comment, or a valid event and a
-  comment, isn't damaged, and so never greets that way.
+- **Should a `hello` after a `#` rescue a damaged line?** Here it does, as in `ne?t # hello 5`,
+  since the noise before a greeting may hold a `#`. A line that's only a comment, or a valid event
+  and a comment, isn't damaged, and so never greets that way.
 - **Should the record be refused as any terminal?** `--record "$(tty)" > /dev/tty` still shares one,
-  since nothing that the program may read says which terminal `/dev/tty` stands for. The ticket names
-  only `/dev/tty` as the record, so another terminal is still allowed.
+  since nothing that the program may read says which terminal `/dev/tty` stands for. The ticket
+  names only `/dev/tty` as the record, so another terminal is still allowed.
 
 ## Rules that must always hold
 1. Once the display acknowledges an update, its pins are exactly the page, blank to the end of the
@@ -19,13 +19,12 @@
 3. A visitor misses nothing: every cell is on one page, in order, and a button never leaves a page
    that the display hasn't acknowledged.
 4. A word that fits on one row is never split.
-5. No update takes more bytes on the line than it has to, escapes included. The only exception is the
-   rewrite that's sent just when the shortest patch would break rule 13.
+5. No update takes more bytes on the line than it has to, escapes included. The only exception is
+   the rewrite that's sent just when the shortest patch would break rule 13.
 6. No cell can be mistaken for the edge of a frame, or for flow control.
 7. A late answer is never taken for the answer to another page.
-8. All of those hold live too, whatever the timing. Noise can break them only where it can't be
-   noticed: a damaged frame that still has the right checksum, or a line that becomes another valid
-   line or a comment.
+8. All of those hold live too, whatever the timing. Noise that can't be noticed can still break
+   them, as when a damaged frame has the right checksum, or a line becomes another valid one.
 9. Replaying a greeted live run's record as a log gives the same frames and preview, byte for byte,
    with or without `home` or a rescued greeting in it.
 10. An event is in the record before its frame is sent.
@@ -33,8 +32,8 @@
 12. After going home, a visitor is shown the same pages, in the same order, as the first visitor at
     that width.
 13. No one flipped bit between a patch's flags makes the display accept a row that isn't the page.
-14. A live run never reads its own output from a file or a pipe, or writes a warning into the frames'
-    file or pipe.
+14. A live run never reads its own output from a file or a pipe, or writes a warning into the
+    frames' file or pipe.
 
 ## Other rules
 - Events before the first greeting are ignored, and a log with no greeting is refused.
@@ -49,8 +48,8 @@
   start. But while an update's number is being repeated, the place stays where it was (rule 7).
 - A reset keeps the page and the width. Update numbers carry on through resets and greetings.
 - If a patch and a rewrite are the same size, the rewrite is sent.
-- A patch that would break rule 13 gives way to the rewrite, and never to another patch. If a flipped
-  bit makes a flag, the bytes on each side of it count as a frame.
+- A patch that would break rule 13 gives way to the rewrite, and never to another patch. If a
+  flipped bit makes a flag, the bytes on each side of it count as a frame.
 - A page turn takes under 10 ms to work out, at 255 cells.
 - Turning to a page with the same cells still sends an update, with no stretches, to be acknowledged.
 - An empty line in a label adds no page, and a label with no cells is one blank page.

@@ -58,12 +58,12 @@ for `hello 20`. Each event is acted on as soon as its line has arrived, by the t
   bare `ack`.
 - **Noise before a greeting.** A damaged line that's a valid greeting from its last `hello` to its
   end, such as `nehello 20`, counts as that greeting instead, unless it has over 1,000 bytes.
-  Standard error says so, and the preview and the record show just `hello 20`. If the greeting itself
-  was damaged, switch the display off and on.
+  Standard error says so, and the preview and the record show just `hello 20`. If the greeting
+  itself was damaged, switch the display off and on.
 - **The record.** `--record` keeps every event, each before its frame is sent.
   `tmp/main examples/bell.txt day.log` then gives the same frames and preview. It needs a file of
-  its own, which isn't `/dev/tty` or where standard error goes. The record and `--out` are emptied at
-  the start, so use a new name to keep yesterday's.
+  its own, which isn't `/dev/tty` or where standard error goes. The record and `--out` are emptied
+  at the start, so use a new name to keep yesterday's.
 - **Shared files.** A run is refused, with exit code 2, if its preview or standard error goes to the
   file or pipe that its events come from. A terminal, a port or a socket may serve both ways.
   It's also refused if `--out` is the file or pipe that the preview or standard error goes to.
@@ -87,12 +87,13 @@ for `hello 20`. Each event is acted on as soon as its line has arrived, by the t
 - The checksum is CRC-16/X-25, low byte first, of the number and then **the whole row that
   results**. If it doesn't match, the display keeps its pins and doesn't answer.
 - A page turn sends the shortest frame, with one exception. If flipping some one bit between the
-  shortest patch's flags would let the display accept a row that isn't the page, the rewrite is sent.
+  shortest patch's flags would let the display accept a row that isn't the page, the rewrite is
+  sent.
 
 ### What noise can still do
 - **No checksum catches all damage.** Two or more flipped bits, or bytes that are lost or added, can
-  get past this one. Nor is a rewrite tried for a single bit that makes it a patch, or cuts it in
-  two. The display then raises a wrong row and acknowledges it, with no warning.
+  get past this one. Very rarely, so could one bit in a rewrite, since only patches are checked for
+  that. The display then raises a wrong row and acknowledges it, with no warning.
 - **Events have no checksum.** Noise that turns one valid line into another, or into a comment, goes
   unnoticed, and can leave the pins blank or stale.
 
@@ -128,8 +129,8 @@ Proved, for every list of events:
 - However late an answer is, it can only acknowledge the page that the display answered. The proof
   assumes that the line keeps frames in order, and that the display answers only frames of its width.
 - No one flipped bit between a patch's flags makes the display accept a row that isn't the page,
-  from the whole frame or from any part of it. The proof has the same assumptions as for lost frames,
-  and tries each part on the pins that the patch was sent to.
+  from the whole frame or from any part of it. The proof has the same assumptions as for lost
+  frames, and tries each part on the pins that the patch was sent to.
 - A page turn takes the fewest bytes that any valid frame with its number could, escapes included,
   unless one of the shortest frames has such a bit. Then it may be the rewrite.
 - The bytes to be saved are those frames, end to end. They come apart at the flags into the same

@@ -210,7 +210,7 @@ def open_place(kind):
 
 
 def is_refused_to_share(kind, *users):
-    """Runs with these streams and options on one place, and the others each on a file of its own."""
+    """Runs with these streams and options on one place, and each other on a file of its own."""
     own = {"stdin": b"noise\n", "stdout": b"", "stderr": b"", "--out": b"old", "--record": b"old"}
     for user, data in own.items():
         write(f"own{user}", data)
