@@ -58,8 +58,9 @@ for `hello 20`. Each event is acted on as soon as its line has arrived, by the t
   bare `ack`.
 - **Noise before a greeting.** A damaged line that's a valid greeting from its last `hello` to its
   end, such as `nehello 20`, counts as that greeting instead, unless it has over 1,000 bytes.
-  Standard error says so, and the preview and the record show just `hello 20`. If the greeting
-  itself was damaged, switch the display off and on.
+  That goes for a `hello` after a `#` too, though a line that's only a comment, or a valid event and
+  a comment, isn't damaged. Standard error says so, and the preview and the record show just
+  `hello 20`. If the greeting itself was damaged, switch the display off and on.
 - **The record.** `--record` keeps every event, each before its frame is sent.
   `tmp/main examples/bell.txt day.log` then gives the same frames and preview. It needs a file of
   its own, which isn't `/dev/tty` or where standard error goes. The record and `--out` are emptied
@@ -67,6 +68,7 @@ for `hello 20`. Each event is acted on as soon as its line has arrived, by the t
 - **Shared files.** A run is refused, with exit code 2, if its preview or standard error goes to the
   file or pipe that its events come from. A terminal, a port or a socket may serve both ways.
   It's also refused if `--out` is the file or pipe that the preview or standard error goes to.
+  `--record "$(tty)" > /dev/tty` isn't caught, and mixes the record with the preview.
 - **A quick restart.** Each run numbers its updates from 1, and trusts its input to hold only
   answers to this run. After a quick restart with `--width`, an old `ack 1` that's still on its way
   would pass for the first page's. So let the display go quiet before you start again.
@@ -89,6 +91,9 @@ for `hello 20`. Each event is acted on as soon as its line has arrived, by the t
 - A page turn sends the shortest frame, with one exception. If flipping some one bit between the
   shortest patch's flags would let the display accept a row that isn't the page, the rewrite is
   sent.
+- That check assumes that the display is as strict as the program's decoder. It has to refuse an
+  escape before a byte that needs none, a bare `11` or `13`, and stretches that are empty or out of
+  order.
 
 ### What noise can still do
 - **No checksum catches all damage.** Two or more flipped bits, or bytes that are lost or added, can
