@@ -12,6 +12,7 @@ import ./labels { Label }
 import ./live
 import ./preview
 import ./replay
+import ./sharing
 import ./timer { WaitMs }
 
 // Turns a braille label into serial updates for a one-row display, and previews them.
@@ -70,33 +71,22 @@ fn read_log(path: Path?) -> List<Event> {
   events.parse(text) catch e { fail InvalidInput { message: "log: {e}" } }
 }
 
-fn would_overwrite_input(options: Options) -> Bool {
-  out = options.out?.path() else return false
-  io.is_same_file(out, options.label.path())
-    or (options.log is some(log) and io.is_same_file(out, log.path() else "/dev/stdin"))
+fn paths_of(options: Options) -> sharing.Paths {
+  sharing.Paths {
+    label: options.label.path(),
+    log: if options.log is some(log) { log.path() else "/dev/stdin" } else { none },
+    input: if options.live { "/dev/stdin" } else { none },
+    warnings: if options.live { "/dev/stderr" } else { none },
+    out: options.out?.path(),
+    record: options.record?.path(),
+  }
 }
-
-// A file or a pipe would mix the frames with the stream. A device may serve both: /dev/null keeps
-// neither, and a port carries frames one way and events the other.
-fn would_mix_frames(options: Options, stream: Path) -> Bool {
-  out = options.out?.path() else return false
-  io.is_same_file(out, stream) and io.stat(out)?.kind != :char_device
-}
-
-fn would_feed_input(options: Options) -> Bool { would_mix_frames(options, "/dev/stdin") }
-fn would_share_output(options: Options) -> Bool { would_mix_frames(options, "/dev/stdout") }
-fn would_share_warnings(options: Options) -> Bool { would_mix_frames(options, "/dev/stderr") }
 
 fn run(options: Options) {
   proved require not options.live
 
   // Nothing is saved or previewed until the whole of the label and the log has been accepted.
-  claim before io.save_or_print(_, _) {
-    would_overwrite_input returned false
-      and would_share_output returned false
-      and replay.run returned _
-  }
-
+  claim before io.save_or_print(_, _) { sharing.check returned _ and replay.run returned _ }
   claim before io.with_stdout(_) { replay.run returned _ }
   claim before replay.run(label, log) {
     (last read_label returned read and identical(read, label))
@@ -113,11 +103,7 @@ fn run(options: Options) {
 
   claim never uses files except [files.read, io.save_or_print]
 
-  if would_overwrite_input(options) { fail cli.invalid("braille", "--out is one of the inputs") }
-  if would_share_output(options) {
-    fail cli.invalid("braille", "--out is where the preview goes")
-  }
-
+  sharing.check(paths_of(options))
   label = read_label(options.label.path())
   log = if options.width is some(width) {
     replay.every_page(label, width)
@@ -130,77 +116,12 @@ fn run(options: Options) {
   io.with_stdout(add => preview.write(played, add))
 }
 
-// A terminal, a port or a socket may serve both ways. A file or a pipe gives back what's written.
-fn would_read_back(output: Path) -> Bool {
-  io.is_same_file(output, "/dev/stdin")
-    and io.stat(output)?.kind is not some(:char_device | :socket)
-}
-
-fn check_streams() {
-  if would_read_back("/dev/stdout") {
-    fail cli.invalid("braille", "standard input is where the preview goes")
-  }
-
-  if would_read_back("/dev/stderr") {
-    fail cli.invalid("braille", "standard input is where standard error goes")
-  }
-}
-
-fn check_record(options: Options) {
-  record = options.record?.path() else return
-  if io.is_same_file(record, options.label.path()) or io.is_same_file(record, "/dev/stdin") {
-    fail cli.invalid("braille", "--record is one of the inputs")
-  }
-
-  if io.is_same_file(record, "/dev/stdout") {
-    fail cli.invalid("braille", "--record is where the preview goes")
-  }
-
-  if io.is_same_file(record, "/dev/stderr") {
-    fail cli.invalid("braille", "--record is where standard error goes")
-  }
-
-  // It stands for the run's terminal, but never compares equal to that terminal's own name.
-  if io.is_same_file(record, "/dev/tty") {
-    fail cli.invalid(
-      "braille",
-      "--record is the terminal, which the preview and warnings may share",
-    )
-  }
-
-  if options.out is some(out) and is_same_place(record, out.path()) {
-    fail cli.invalid("braille", "--record is where the frames go")
-  }
-}
-
-// Neither has to exist yet. io.is_within would say too, but can't be proved not to panic.
-fn is_same_place(first: Path, second: Path) -> Bool {
-  if io.exists(first) { return io.is_same_file(first, second) }
-  first.name() == second.name() and folder_of(first).is_same_file(folder_of(second))
-}
-
-// The limits don't list the folder, so it can't be looked up by its own name.
-fn folder_of(path: Path) -> io.Stat {
-  match FileInfo.open_parent(path, :read) {
-    :ok(folder) => io.File.of(folder, path.display()).stat()
-    :failed(reason) => fail io.error(path, reason)
-  }
-}
-
 fn run_live(options: Options) {
   // No file is emptied until the command line and the label have been accepted.
-  claim before file_changes.create(_, _) {
-    would_overwrite_input returned false
-      and would_feed_input returned false
-      and would_share_output returned false
-      and would_share_warnings returned false
-      and check_streams returned _
-      and last check_record returned _
-      and read_label returned _
-  }
+  claim before file_changes.create(_, _) { sharing.check returned _ and read_label returned _ }
 
   // Nor is any event read, even if there's no file to empty.
-  claim before live.serve(_, _, _, _) { check_streams returned _ }
+  claim before live.serve(_, _, _, _) { sharing.check returned _ }
   claim before read_label(path) { path == options.label.path() }
   claim before live.serve(label, width, wait_ms, _) {
     (last read_label returned read and identical(read, label))
@@ -210,23 +131,11 @@ fn run_live(options: Options) {
 
   claim never uses files except [files.read, file_changes.create, live.serve]
 
-  if would_overwrite_input(options) or would_feed_input(options) {
-    fail cli.invalid("braille", "--out is one of the inputs")
-  }
-
-  if would_share_output(options) {
-    fail cli.invalid("braille", "--out is where the preview goes")
-  }
-
-  if would_share_warnings(options) {
-    fail cli.invalid("braille", "--out is where standard error goes")
-  }
-
-  check_streams()
-  check_record(options)
+  paths = paths_of(options)
+  sharing.check(paths)
   label = read_label(options.label.path())
   out = create(options.out)
-  check_record(options)  // A link to a missing file only shows where it leads once that's made.
+  sharing.check_record(paths)
   files = live.Files { out, record: create(options.record) }
   live.serve(
     label,
