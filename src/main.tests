@@ -7,11 +7,41 @@ import server/scenarios {
   start_command, write_file,
 }
 
-const label = "⠓⠁⠇⠇ ⠼⠁\n⠓⠁⠇⠇ ⠼⠃\n"
+const halls = "⠓⠁⠇⠇ ⠼⠁\n⠓⠁⠇⠇ ⠼⠃\n"
 
-fn with_tool(scene: fn()) {
-  scenarios.run(main, autostart: false, files: [("label", label), ("log", "hello 8\n")], scene)
+// At a width of 8, each line is a page. The two rooms differ by one cell, and so are patched.
+const rooms = "⠠⠗⠕⠕⠍ ⠼⠉\n⠠⠗⠕⠕⠍ ⠼⠙\n⠠⠃⠗⠕⠝⠵⠑\n"
+const rooms_apart = "⠠⠗⠕⠕⠍ ⠼⠉\n⠠⠃⠗⠕⠝⠵⠑\n⠠⠗⠕⠕⠍ ⠼⠙\n"
+
+// How the preview of either of those starts.
+const hello_8 = """
+  hello 8
+    update 1: page 1 of 3, rewrite, 14 bytes
+    |⠠⠗⠕⠕⠍\u{2800}⠼⠉|
+    7e 01 52 20 17 15 15 0d 00 3c 09 54 f5 7e
+  """
+
+// The machine also has a log with just a greeting, and the frames of an earlier run.
+fn with_label(label: [u8], scene: fn()) {
+  files = [("label", label), ("log", "hello 8\n".bytes), ("frames", "old".bytes)]
+  scenarios.run(main, autostart: false, files: files, scene)
 }
+
+fn expect_preview(log: Str, expected: Str) {
+  write_file("log", log)
+  expect run_command("label log") == CommandResult { stdout: expected }
+}
+
+fn bytes_listed_in(preview: Str) -> List<u8>? {
+  listed = preview.lines().filter(line => line.starts_with("  7e "))
+  codec.from_hex(listed.join("").replace(" ", ""))
+}
+
+fn events_in(preview: Str) -> Text {
+  preview.lines().filter(line => line.get(0) is some('a'..='z')).join(", ")
+}
+
+fn blanks(count: Size) -> Text { "\u{2800}".repeat(count) }
 
 fn refusal(exit_code: Int, message: Str) -> CommandResult {
   CommandResult { exit_code, stderr: "braille: {message}\n" }
@@ -44,13 +74,13 @@ test "the preview has each event, with the row and the bytes of its update" with
     The last update wasn't acknowledged.
 
     """
-  with_tool(() => {
+  with_label(halls, () => {
     expect run_command("label -", input: log) == CommandResult { stdout: expected }
   })
 }
 
 test "a mistake in the label or the log exits with 1, and prints no preview" with scenarios {
-  with_tool(() => {
+  with_label(halls, () => {
     expect run_command("log log")
       == refusal(1, "label: line 1, column 1: U+0068 is neither a braille cell nor a space")
     expect run_command("label -", input: "hello 8\nhello 0")
@@ -62,43 +92,41 @@ test "a mistake in the label or the log exits with 1, and prints no preview" wit
 }
 
 test "a missing file or operand exits with 2" with scenarios {
-  with_tool(() => {
+  with_label(halls, () => {
     expect run_command("x log") == refusal(2, "\"x\": no such file or folder")
     expect run_command("label").exit_code == 2
   })
 }
 
 test "--out saves the very frames that the preview shows" with scenarios {
-  with_tool(() => {
-    preview = run_command("label - -o frames", input: "hello 8\nack\nnext\nreset").stdout
-    listed = preview.lines().filter(line => line.starts_with("  7e "))
-    expect listed.size == 3
-    expect read_file_bytes("frames") == codec.from_hex(listed.join("").replace(" ", ""))
+  with_label(halls, () => {
+    preview = run_command("label - -o new", input: "hello 8\nack\nnext\nreset").stdout
+    expect preview.count("\n  7e ") == 3
+    expect read_file_bytes("new") == bytes_listed_in(preview)
   })
 }
 
 test "--out never replaces an input" with scenarios {
-  with_tool(() => {
+  with_label(halls, () => {
     result = run_command("label log -o {each("label", "./log")}")
     expect result.exit_code == 2 and result.stderr.contains("--out is one of the inputs")
-    expect read_file("label") == label and read_file("log") == "hello 8\n"
+    expect read_file("label") == halls and read_file("log") == "hello 8\n"
   })
 }
 
 test "a mistake late in the log leaves the old frames alone" with scenarios {
-  with_tool(() => {
-    write_file("frames", "old")
+  with_label(halls, () => {
     expect run_command("label - -o frames", input: "hello 8\nack\nnxet").exit_code == 1
     expect read_file("frames") == "old"
   })
 }
 
 test "whatever fails, the frames are saved whole or not at all" with scenarios {
-  with_tool(() => check_all_or_nothing("label log -o frames"))
+  with_label(halls, () => check_all_or_nothing("label log -o new"))
 }
 
 test "--width goes through every page, as a visitor's log would" with scenarios {
-  with_tool(() => {
+  with_label(halls, () => {
     toured = run_command("label --width 5")
     expect toured.stdout.contains("page 4 of 4")
     expect toured == run_command("label -", input: "hello 5\nack\n" + "next\nack\n".repeat(3))
@@ -106,7 +134,7 @@ test "--width goes through every page, as a visitor's log would" with scenarios 
 }
 
 test "there has to be one log or one possible width" with scenarios {
-  with_tool(() => {
+  with_label(halls, () => {
     result = run_command(each("label log -w 5", "label -w 0", "label -w 256"))
     expect result.exit_code == 2 and result.stdout == ""
   })
@@ -116,31 +144,14 @@ const sample_label: [u8] = embed "../examples/bell.txt"
 const sample_log: [u8] = embed "../examples/visit.log"
 
 test "the sample visit gives the update that README.md shows" with scenarios {
-  with_tool(() => {
-    write_file("label", sample_label)
+  with_label(sample_label, () => {
     write_file("log", sample_log)
-    result = run_command("label log -o frames")
+    result = run_command("label log -o new")
     expect result.exit_code == 0 and result.stdout.ends_with("\n5 updates, 122 bytes\n")
     expect result.stdout.contains("  update 4: page 3 of 4, patch, 16 bytes\n")
     expect result.stdout.contains("  7e 04 50 00 08 20 17 15 15 0d 00 3c 09 d9 0a 7e\n")
-    expect read_file_bytes("frames")?.size == 122
+    expect read_file_bytes("new")?.size == 122
   })
-}
-
-const rooms = "⠠⠗⠕⠕⠍ ⠼⠉\n⠠⠗⠕⠕⠍ ⠼⠙\n⠠⠃⠗⠕⠝⠵⠑\n"
-
-fn with_rooms(scene: fn()) {
-  scenarios.run(main, autostart: false, files: [("label", rooms), ("frames", "old")], scene)
-}
-
-fn frames_in(preview: Str) -> List<u8>? {
-  codec.from_hex(
-    preview.lines().filter(line => line.starts_with("  7e ")).join("").replace(" ", "")
-  )
-}
-
-fn events_in(preview: Str) -> Text {
-  preview.lines().filter(line => line.get(0) is some('a'..='z')).join(", ")
 }
 
 test "--live plays the events of standard input" with scenarios {
@@ -148,10 +159,7 @@ test "--live plays the events of standard input" with scenarios {
   expected = """
     next
       ignored: the display hasn't announced its width
-    hello 8
-      update 1: page 1 of 3, rewrite, 14 bytes
-      |⠠⠗⠕⠕⠍\u{2800}⠼⠉|
-      7e 01 52 20 17 15 15 0d 00 3c 09 54 f5 7e
+    {hello_8}
     ack 1
     next
       update 2: page 2 of 3, patch, 9 bytes
@@ -168,19 +176,16 @@ test "--live plays the events of standard input" with scenarios {
     3 updates, 38 bytes
 
     """
-  with_rooms(() => {
+  with_label(rooms, () => {
     expect run_command("label --live -o frames", input: input) == CommandResult { stdout: expected }
-    expect read_file_bytes("frames") == frames_in(expected)
+    expect read_file_bytes("frames") == bytes_listed_in(expected)
   })
 }
 
 test "--live resets for noise, and drops a last line that was cut off" with scenarios {
   input = "hello 8\nack 1 #{"x".repeat(993)}\nnext #{"x".repeat(995)}\nhello 256\nack 3"
   stdout = """
-    hello 8
-      update 1: page 1 of 3, rewrite, 14 bytes
-      |⠠⠗⠕⠕⠍\u{2800}⠼⠉|
-      7e 01 52 20 17 15 15 0d 00 3c 09 54 f5 7e
+    {hello_8}
     ack 1
     reset
       update 2: page 1 of 3, rewrite, 14 bytes
@@ -201,13 +206,13 @@ test "--live resets for noise, and drops a last line that was cut off" with scen
     braille: line 5: it was cut off before its line feed, so it's dropped
 
     """
-  with_rooms(() => {
+  with_label(rooms, () => {
     expect run_command("label --live", input: input) == CommandResult { stdout, stderr }
   })
 }
 
 test "a cut-off line isn't a reset, however damaged it is" with scenarios {
-  with_rooms(() => {
+  with_label(rooms, () => {
     result = run_command("label --live -w 8", input: "?".repeat(each(1, 5000)))
     expect result.exit_code == 0 and events_in(result.stdout) == "hello 8"
     expect result.stderr.contains("line 1: it was cut off")
@@ -216,7 +221,7 @@ test "a cut-off line isn't a reset, however damaged it is" with scenarios {
 
 test "a live run with no greeting exits with 1, and has no closing lines" with scenarios {
   ignored = "  ignored: the display hasn't announced its width\n"
-  with_rooms(() => {
+  with_label(rooms, () => {
     result = run_command("label --live", input: "next\nhullo 8\n")
     expect result.exit_code == 1 and result.stdout == "next\n{ignored}reset\n{ignored}"
     expect result.stderr.contains("never announces its width")
@@ -230,7 +235,7 @@ fn say(tool: HostProcess, text: Str, then_ms: Int) {
 }
 
 test "--live writes each frame and its preview before it waits for more" with scenarios {
-  with_rooms(() => {
+  with_label(rooms, () => {
     tool = start_command("label --live -w 8 -o frames")
     for (text, events) in [
       ("", "hello 8"),
@@ -239,7 +244,7 @@ test "--live writes each frame and its preview before it waits for more" with sc
     ] {
       say(tool, text, 10)
       expect events_in(tool.stdout()) == events
-      expect read_file_bytes("frames") == frames_in(tool.stdout())
+      expect read_file_bytes("frames") == bytes_listed_in(tool.stdout())
     }
 
     tool.close_input()
@@ -248,7 +253,7 @@ test "--live writes each frame and its preview before it waits for more" with sc
 }
 
 test "--live empties the frames at the start, but not if it's refused" with scenarios {
-  with_rooms(() => {
+  with_label(rooms, () => {
     write_file("print", "Room 3")
     for (arguments, exit_code) in [
       ("label label --live -o frames", 2),
@@ -269,7 +274,7 @@ test "--live empties the frames at the start, but not if it's refused" with scen
 // The fakes usually take a few milliseconds, which would blur what these tests measure.
 fn with_exact_time(scene: fn()) {
   sim.set_max_delay(0ms)
-  with_rooms(scene)
+  with_label(rooms, scene)
 }
 
 fn timeouts(tool: HostProcess) -> Int { tool.stdout().lines().count(line => line == "timeout") }
@@ -335,7 +340,7 @@ test "no clock runs while nothing is awaited" with scenarios {
 }
 
 test "--timeout needs --live, and is from 1 to 60000" with scenarios {
-  with_tool(() => {
+  with_label(halls, () => {
     for arguments in ["log --timeout 500", "--live --timeout 0", "--live --timeout 60001"] {
       result = run_command("label {arguments}", input: "hello 8\n")
       expect result.exit_code == 2 and result.stdout == ""
@@ -348,10 +353,7 @@ test "--timeout needs --live, and is from 1 to 60000" with scenarios {
 test "the record has each event as it's previewed, and replays as a log" with scenarios {
   input = "ack 1\nne?t\nack 2\nnext\nack\nnext\nack 5\n"
   expected = """
-    hello 8
-      update 1: page 1 of 3, rewrite, 14 bytes
-      |⠠⠗⠕⠕⠍\u{2800}⠼⠉|
-      7e 01 52 20 17 15 15 0d 00 3c 09 54 f5 7e
+    {hello_8}
     ack 1
     reset
       update 2: page 1 of 3, rewrite, 14 bytes
@@ -375,7 +377,7 @@ test "the record has each event as it's previewed, and replays as a log" with sc
     5 updates, 66 bytes
 
     """
-  with_rooms(() => {
+  with_label(rooms, () => {
     write_file("day.log", "hello 3\nnext\n".repeat(20))
     result = run_command("label --live --width 8 --timeout 60000 --record day.log", input: input)
     expect result.exit_code == 0 and result.stdout == expected and result.stderr.contains("line 5")
@@ -385,7 +387,7 @@ test "the record has each event as it's previewed, and replays as a log" with sc
 }
 
 test "a refused run leaves the record and the other files alone" with scenarios {
-  with_rooms(() => {
+  with_label(rooms, () => {
     write_file("print", "Room 3")
     write_file("day.log", "hello 8\n")
     for (arguments, exit_code) in [
@@ -409,7 +411,7 @@ type Traffic = event(Event) | answer | noise(List<u8>) | half_a_line | pause(u8)
 test "whatever the noise and timing, the record replays to the same frames and preview" (
   traffic: List<Traffic>,
 ) with scenarios {
-  with_rooms(() => {
+  with_label(rooms, () => {
     tool = start_command("label --live --timeout 20 -o frames --record day.log")
     for item in traffic.first_items(30) + [:noise(['\n']), :event(:hello(8))] {
       match item {
@@ -430,7 +432,7 @@ test "whatever the noise and timing, the record replays to the same frames and p
 
 test "wherever the disk fails, the run stops, and its record accounts for every frame"
     with scenarios {
-  with_rooms(() => {
+  with_label(rooms, () => {
     tool = start_command("label --live -w 8 -o frames --record day.log")
     say(tool, "", 100)
     failing = each(0..7)
@@ -444,21 +446,10 @@ test "wherever the disk fails, the run stops, and its record accounts for every 
   })
 }
 
-const rooms_apart = "⠠⠗⠕⠕⠍ ⠼⠉\n⠠⠃⠗⠕⠝⠵⠑\n⠠⠗⠕⠕⠍ ⠼⠙\n"
-
-fn expect_preview(label_text: Str, log: Str, expected: Str) {
-  scenarios.run(main, autostart: false, files: [("label", label_text), ("log", log)], () => {
-    expect run_command("label log") == CommandResult { stdout: expected }
-  })
-}
-
 test "home rewrites the first page if that's shorter, and next goes to the second" with scenarios {
   log = "hello 8\nack\nnext\nack\nnext\nack\nhome\nack\nnext\nack\n"
   expected = """
-    hello 8
-      update 1: page 1 of 3, rewrite, 14 bytes
-      |⠠⠗⠕⠕⠍\u{2800}⠼⠉|
-      7e 01 52 20 17 15 15 0d 00 3c 09 54 f5 7e
+    {hello_8}
     ack
     next
       update 2: page 2 of 3, patch, 9 bytes
@@ -484,16 +475,13 @@ test "home rewrites the first page if that's shorter, and next goes to the secon
     5 updates, 61 bytes
 
     """
-  expect_preview(rooms, log, expected)
+  with_label(rooms, () => expect_preview(log, expected))
 }
 
 test "home patches the first page if that's shorter, however far away it is" with scenarios {
   log = "hello 8\nack 1\nnext\nack 2\nnext\nack 3\nhome\nack 4\n"
   expected = """
-    hello 8
-      update 1: page 1 of 3, rewrite, 14 bytes
-      |⠠⠗⠕⠕⠍\u{2800}⠼⠉|
-      7e 01 52 20 17 15 15 0d 00 3c 09 54 f5 7e
+    {hello_8}
     ack 1
     next
       update 2: page 2 of 3, rewrite, 15 bytes
@@ -514,7 +502,7 @@ test "home patches the first page if that's shorter, however far away it is" wit
     4 updates, 53 bytes
 
     """
-  expect_preview(rooms_apart, log, expected)
+  with_label(rooms_apart, () => expect_preview(log, expected))
 }
 
 test "home is ignored before the greeting, and on the first page" with scenarios {
@@ -522,10 +510,7 @@ test "home is ignored before the greeting, and on the first page" with scenarios
   expected = """
     home
       ignored: the display hasn't announced its width
-    hello 8
-      update 1: page 1 of 3, rewrite, 14 bytes
-      |⠠⠗⠕⠕⠍\u{2800}⠼⠉|
-      7e 01 52 20 17 15 15 0d 00 3c 09 54 f5 7e
+    {hello_8}
     ack
     home
       ignored: there's no page that way
@@ -547,16 +532,13 @@ test "home is ignored before the greeting, and on the first page" with scenarios
     3 updates, 32 bytes
 
     """
-  expect_preview(rooms, log, expected)
+  with_label(rooms, () => expect_preview(log, expected))
 }
 
 test "a greeting after home shows the first page at its width" with scenarios {
   log = "hello 8\nack\nnext\nack\nnext\nack\nhome\nack\nhello 5\nack\n"
   expected = """
-    hello 8
-      update 1: page 1 of 3, rewrite, 14 bytes
-      |⠠⠗⠕⠕⠍\u{2800}⠼⠉|
-      7e 01 52 20 17 15 15 0d 00 3c 09 54 f5 7e
+    {hello_8}
     ack
     next
       update 2: page 2 of 3, rewrite, 15 bytes
@@ -582,16 +564,13 @@ test "a greeting after home shows the first page at its width" with scenarios {
     5 updates, 64 bytes
 
     """
-  expect_preview(rooms_apart, log, expected)
+  with_label(rooms_apart, () => expect_preview(log, expected))
 }
 
 test "live, home is recorded and replays, and with a number it's a damaged line" with scenarios {
   input = "ack 1\nnext\nack 2\nhome 1\nack 3\nnext\nack 4\nhome # a new visitor\nack 5\n"
   expected = """
-    hello 8
-      update 1: page 1 of 3, rewrite, 14 bytes
-      |⠠⠗⠕⠕⠍\u{2800}⠼⠉|
-      7e 01 52 20 17 15 15 0d 00 3c 09 54 f5 7e
+    {hello_8}
     ack 1
     next
       update 2: page 2 of 3, rewrite, 15 bytes
@@ -617,8 +596,7 @@ test "live, home is recorded and replays, and with a number it's a damaged line"
     5 updates, 67 bytes
 
     """
-  with_rooms(() => {
-    write_file("label", rooms_apart)
+  with_label(rooms_apart, () => {
     result = run_command("label --live --width 8 --timeout 60000 --record day.log", input: input)
     expect result.exit_code == 0 and result.stdout == expected and result.stderr.contains("line 4")
     expect read_file("day.log")
@@ -630,13 +608,11 @@ test "live, home is recorded and replays, and with a number it's a damaged line"
 test "in a log, home takes no number, and the message for an unknown event lists it"
     with scenarios {
   known = "hello WIDTH, next, previous, home, ack, ack NUMBER, timeout or reset"
-  with_rooms(() => {
+  with_label(rooms, () => {
     expect run_command("label -", input: "hello 8\nack\n{each("home 1", "start")}\n")
       == refusal(1, "log: line 3: expected {known}")
   })
 }
-
-fn blanks(count: Size) -> Text { "\u{2800}".repeat(count) }
 
 // With its position changed from 00 to 01, the patch for "real" would raise "preal".
 test "a patch that one flipped bit would turn into another word is sent as a rewrite"
@@ -662,7 +638,7 @@ test "a patch that one flipped bit would turn into another word is sent as a rew
     3 updates, 65 bytes
 
     """
-  expect_preview("⠏⠁⠊⠗\n⠗⠑⠁⠇\n", log, expected)
+  with_label("⠏⠁⠊⠗\n⠗⠑⠁⠇\n", () => expect_preview(log, expected))
 }
 
 test "live and for home too, such a patch is sent as a rewrite" with scenarios {
@@ -687,8 +663,7 @@ test "live and for home too, such a patch is sent as a rewrite" with scenarios {
     3 updates, 43 bytes
 
     """
-  with_tool(() => {
-    write_file("label", "⠗⠑⠁⠇\n⠏⠁⠊⠗\n")
+  with_label("⠗⠑⠁⠇\n⠏⠁⠊⠗\n", () => {
     expect run_command("label --live --timeout 60000 --width 8", input: input)
       == CommandResult { stdout: expected }
   })
@@ -711,8 +686,7 @@ test "with --width too, and if the flipped bit would cut the patch short" with s
     2 updates, 52 bytes
 
     """
-  with_tool(() => {
-    write_file("label", "⠅⠍⠵⠽ ⠵⠽⠍⠙⠵ ⠮\n⠙⠇⠎⠁ ⠵⠽⠍⠙⠵ ⠾\n")
+  with_label("⠅⠍⠵⠽ ⠵⠽⠍⠙⠵ ⠮\n⠙⠇⠎⠁ ⠵⠽⠍⠙⠵ ⠾\n", () => {
     expect run_command("label --width 20") == CommandResult { stdout: expected }
   })
 }
@@ -721,10 +695,7 @@ test "a greeting that follows noise on its line still greets, and replays from t
     with scenarios {
   input = "\0hello 8\nack 1\nnext\nack 2\nnehello 20\nack 3\nhello 20hello 8 # swapped\r\nack 4\n"
   stdout = """
-    hello 8
-      update 1: page 1 of 3, rewrite, 14 bytes
-      |⠠⠗⠕⠕⠍\u{2800}⠼⠉|
-      7e 01 52 20 17 15 15 0d 00 3c 09 54 f5 7e
+    {hello_8}
     ack 1
     next
       update 2: page 2 of 3, patch, 9 bytes
@@ -751,7 +722,7 @@ test "a greeting that follows noise on its line still greets, and replays from t
     braille: line 7: it's damaged, but ends in hello 8, so it counts as a greeting
 
     """
-  with_rooms(() => {
+  with_label(rooms, () => {
     expect run_command("label --live --timeout 60000 --record day.log -o frames", input: input)
       == CommandResult { stdout, stderr }
     expect read_file("day.log") == "hello 8\nack 1\nnext\nack 2\nhello 20\nack 3\nhello 8\nack 4\n"
@@ -764,10 +735,7 @@ test "any other damaged line is still a reset, and a comment is still a comment"
   input = "hello 8\nack 1\n\0next\n\0hello 256\n# hello 5\n"
     + "{"x".repeat(994)}hello 5\n{"x".repeat(993)}hello 5\nack 5\n"
   expected = """
-    hello 8
-      update 1: page 1 of 3, rewrite, 14 bytes
-      |⠠⠗⠕⠕⠍\u{2800}⠼⠉|
-      7e 01 52 20 17 15 15 0d 00 3c 09 54 f5 7e
+    {hello_8}
     ack 1
     reset
       update 2: page 1 of 3, rewrite, 14 bytes
@@ -790,7 +758,7 @@ test "any other damaged line is still a reset, and a comment is still a comment"
     5 updates, 67 bytes
 
     """
-  with_rooms(() => {
+  with_label(rooms, () => {
     result = run_command("label --live --timeout 60000", input: input)
     expect result.exit_code == 0 and result.stdout == expected
     expect result.stderr.contains("line 6: it has over 1,000 bytes, so it counts as a reset")
@@ -799,7 +767,7 @@ test "any other damaged line is still a reset, and a comment is still a comment"
 }
 
 test "a log still refuses a greeting that follows noise" with scenarios {
-  with_rooms(() => {
+  with_label(rooms, () => {
     result = run_command("label -", input: "hello 8\nack 1\nnehello 8\n")
     expect result.exit_code == 1 and result.stdout == "" and result.stderr.contains("line 3")
   })
