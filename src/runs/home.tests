@@ -1,6 +1,6 @@
 // The home key, in a log and live.
 import server/scenarios { CommandResult, read_file, run_command }
-import /src/main { expect_preview, hello_8, rooms, rooms_apart, with_label }
+import /src/main { blanks, expect_preview, hello_8, rooms, rooms_apart, with_label }
 
 test "home rewrites the first page if that's shorter, and next goes to the second" with scenarios {
   log = "hello 8\nack\nnext\nack\nnext\nack\nhome\nack\nnext\nack\n"
@@ -121,6 +121,119 @@ test "a greeting after home shows the first page at its width" with scenarios {
 
     """
   with_label(rooms_apart, () => expect_preview(log, expected))
+}
+
+// At a width of 5, "one" is page 2. At 8, it's part way along page 1.
+const bells = "⠃⠑⠇⠇ ⠕⠝⠑\n⠃⠑⠇⠇ ⠞⠺⠕\n"
+
+test "home on an unacknowledged first page moves the place to the start" with scenarios {
+  log = "hello 5\nack 1\nnext\nack 2\nhello 8\nhello 5\nack 3\n"
+    + "previous\nhello 8\nhome\nhello 5\nack 8\n"
+  expected = """
+    hello 5
+      update 1: page 1 of 4, rewrite, 12 bytes
+      |⠃⠑⠇⠇\u{2800}|
+      7e 01 52 03 7d 31 07 07 00 7f f0 7e
+    ack 1
+    next
+      update 2: page 2 of 4, rewrite, 12 bytes
+      |⠕⠝⠑{blanks(2)}|
+      7e 02 52 15 1d 7d 31 00 00 aa fa 7e
+    ack 2
+    hello 8
+      update 3: page 1 of 2, rewrite, 16 bytes
+      |⠃⠑⠇⠇\u{2800}⠕⠝⠑|
+      7e 03 52 03 7d 31 07 07 00 15 1d 7d 31 e8 73 7e
+    hello 5
+      update 4: page 2 of 4, rewrite, 12 bytes
+      |⠕⠝⠑{blanks(2)}|
+      7e 04 52 15 1d 7d 31 00 00 50 e2 7e
+    ack 3
+      ignored: no such update is waiting for an answer
+    previous
+      update 5: page 2 of 4, rewrite, 12 bytes
+      |⠕⠝⠑{blanks(2)}|
+      7e 05 52 15 1d 7d 31 00 00 7b e6 7e
+    hello 8
+      update 6: page 1 of 2, rewrite, 16 bytes
+      |⠃⠑⠇⠇\u{2800}⠕⠝⠑|
+      7e 06 52 03 7d 31 07 07 00 15 1d 7d 31 f0 01 7e
+    home
+      update 7: page 1 of 2, rewrite, 16 bytes
+      |⠃⠑⠇⠇\u{2800}⠕⠝⠑|
+      7e 07 52 03 7d 31 07 07 00 15 1d 7d 31 0d 4c 7e
+    hello 5
+      update 8: page 1 of 4, rewrite, 12 bytes
+      |⠃⠑⠇⠇\u{2800}|
+      7e 08 52 03 7d 31 07 07 00 0c d5 7e
+    ack 8
+
+    8 updates, 108 bytes
+
+    """
+  with_label(bells, () => expect_preview(log, expected))
+}
+
+test "home leaves the place alone while an update's number is being repeated" with scenarios {
+  log = "hello 5\nack 1\nnext\n{"timeout\n".repeat(255)}"
+    + "hello 8\nhome\nhello 5\nack 1\nack 0\nnext\nack 1\n"
+  start = """
+    hello 5
+      update 1: page 1 of 4, rewrite, 12 bytes
+      |⠃⠑⠇⠇\u{2800}|
+      7e 01 52 03 7d 31 07 07 00 7f f0 7e
+    ack 1
+    next
+      update 2: page 2 of 4, rewrite, 12 bytes
+      |⠕⠝⠑{blanks(2)}|
+      7e 02 52 15 1d 7d 31 00 00 aa fa 7e
+
+    """
+  end = """
+    timeout
+      update 255: page 2 of 4, rewrite, 12 bytes
+      |⠕⠝⠑{blanks(2)}|
+      7e ff 52 15 1d 7d 31 00 00 d6 0f 7e
+    timeout
+      update 0: page 2 of 4, rewrite, 12 bytes
+      |⠕⠝⠑{blanks(2)}|
+      7e 00 52 15 1d 7d 31 00 00 fc f2 7e
+    timeout
+      update 0: page 2 of 4, rewrite, 12 bytes
+      |⠕⠝⠑{blanks(2)}|
+      7e 00 52 15 1d 7d 31 00 00 fc f2 7e
+    hello 8
+      update 0: page 1 of 2, rewrite, 16 bytes
+      |⠃⠑⠇⠇\u{2800}⠕⠝⠑|
+      7e 00 52 03 7d 31 07 07 00 15 1d 7d 31 ef a5 7e
+    home
+      update 0: page 1 of 2, rewrite, 16 bytes
+      |⠃⠑⠇⠇\u{2800}⠕⠝⠑|
+      7e 00 52 03 7d 31 07 07 00 15 1d 7d 31 ef a5 7e
+    hello 5
+      update 0: page 2 of 4, rewrite, 12 bytes
+      |⠕⠝⠑{blanks(2)}|
+      7e 00 52 15 1d 7d 31 00 00 fc f2 7e
+    ack 1
+      ignored: no such update is waiting for an answer
+    ack 0
+    next
+      update 1: page 3 of 4, rewrite, 12 bytes
+      |⠃⠑⠇⠇\u{2800}|
+      7e 01 52 03 7d 31 07 07 00 7f f0 7e
+    ack 1
+
+    261 updates, 3,148 bytes
+
+    """
+  with_label(bells, () => {
+    result = run_command("label -", input: log)
+    expect result.exit_code == 0
+    expect result.stdout.starts_with(start) and result.stdout.ends_with(end)
+    for number in 3..255 {
+      expect result.stdout.contains("timeout\n  update {number}: page 2 of 4, rewrite")
+    }
+  })
 }
 
 test "live, home is recorded and replays, and with a number it's a damaged line" with scenarios {

@@ -84,6 +84,14 @@ test "a mistake in the label or the log exits with 1, and prints no preview" wit
   })
 }
 
+test "a mistake in the label is placed by its line and column, counting empty lines"
+    with scenarios {
+  with_label("⠃⠑⠇⠇\n\n⠚⠁r\n", () => {
+    expect run_command("label --width 8")
+      == refusal(1, "label: line 3, column 3: U+0072 is neither a braille cell nor a space")
+  })
+}
+
 test "in a log, home takes no number, and the message for an unknown event lists it"
     with scenarios {
   known = "hello WIDTH, next, previous, home, ack, ack NUMBER, timeout or reset"

@@ -3,7 +3,7 @@ import server/scenarios {
   CommandResult, read_file, read_file_bytes, run_command, start_command, write_file,
 }
 import /src/events { Event }
-import /src/main { hello_8, rooms, say, with_label }
+import /src/main { hello_8, refusal, rooms, say, with_label }
 
 test "the record has each event as it's previewed, and replays as a log" with scenarios {
   input = "ack 1\nne?t\nack 2\nnext\nack\nnext\nack 5\n"
@@ -58,6 +58,15 @@ test "a refused run leaves the record and the other files alone" with scenarios 
       expect read_file("frames") == "old" and read_file("label") == rooms
       expect read_file("day.log") == "hello 8\n" and read_file("both") is none
     }
+  })
+}
+
+test "if both the frames and the record would replace the label, the refusal names --out"
+    with scenarios {
+  with_label(rooms, () => {
+    expect run_command("label --live -o label --record label", input: "hello 8\n")
+      == refusal(2, "--out is one of the inputs (see --help)")
+    expect read_file("label") == rooms
   })
 }
 
