@@ -32,7 +32,7 @@ MAY_SHARE = {
 TTY_NAMES = ("/dev/tty", "/dev/../dev/tty", "screen", "monitor", "/dev/fd/3 3> /dev/tty")
 TERMINAL_USERS = ("-o frames < $T", "-o frames > $T", "-o frames 2> $T", "-o $T")
 
-# Each message, and lines that are refused with it.
+# Each message, and lines that are refused with it. If several apply, the first wins.
 REFUSED = {
     "--out is one of the inputs": [
         "live -o log < log",
@@ -87,6 +87,22 @@ REFUSED = {
         "live -w 8 --record /dev/null 2> /dev/null",
     ],
 }
+
+MESSAGES = [message for message in REFUSED if message]
+
+# For each message in turn, a line that the next one applies to as well. The last has no label.
+FIRST_WINS = [
+    "live -o log < log >> log",
+    "live -o log >> log 2>&1",
+    "live -o frames 2>> frames < log >> log",
+    "live < log >> log 2>&1",
+    "live --record log < log 2>> log",
+    "live --record label >> label",
+    "live --record log >> log 2>&1",
+    "live --record /dev/tty 2> /dev/tty",
+    "live -o /dev/tty --record /dev/tty",
+    "braille missing --live -o log --record log",
+]
 
 RECORDED = {"record": b"hello 8\nreset\n"}
 FIRST_FRAME = bytes.fromhex("7e 01 52 20 17 15 15 0d 00 3c 0a cf c7 7e")
@@ -228,13 +244,12 @@ def line_that_shares(kind, pair):
 
 
 def check_every_pair():
-    messages = [message for message in REFUSED if message]
     for pair, kind in itertools.product(itertools.combinations(USERS, 2), KINDS):
         code, written = run(line_that_shares(kind, pair))
         if kind in MAY_SHARE.get(pair, ()):
             assert code == 0, (pair, kind, code, written)
         else:
-            assert any(is_refused(one, code, written) for one in messages), (pair, kind, written)
+            assert any(is_refused(one, code, written) for one in MESSAGES), (pair, kind, written)
 
 
 def check_refused():
@@ -242,6 +257,12 @@ def check_refused():
         for line in lines:
             code, written = run(line)
             assert is_refused(message, code, written), (line, code, written)
+
+
+def check_first_wins():
+    for message, line in zip(MESSAGES, FIRST_WINS, strict=True):
+        code, written = run(line)
+        assert is_refused(message, code, written), (line, code, written)
 
 
 def check_allowed():
@@ -252,4 +273,5 @@ def check_allowed():
 
 check_every_pair()
 check_refused()
+check_first_wins()
 check_allowed()
