@@ -5,6 +5,9 @@ import ./events { Event }
 import ./labels { Label }
 import ./paging { Page }
 
+// An update's number is one byte.
+const number_count = 256
+
 pub type Session {
   pub readonly label: Label,
   pub readonly width: Width,
@@ -17,7 +20,7 @@ pub type Session {
 }
   claim @pages == paging.paginate(@label, @width) and @page < @pages.size
   claim @pages[@page].start <= @place < max(@pages[@page].end, 1)
-  claim @numbers_in_use <= 256
+  claim @numbers_in_use <= number_count
 
 // What has become of the current page.
 pub type State = unsent | sent | acknowledged
@@ -55,7 +58,7 @@ pub fn Session.handle(edit self, event: Event) -> List<u8>? {
   }
 
   // Each update takes the next number, unless all of them are in use.
-  claim if result is not none and old @numbers_in_use < 256 {
+  claim if result is not none and not (old self).are_all_numbers_in_use() {
     @number == old @number +% 1 and @numbers_in_use == old @numbers_in_use + 1
   } else {
     @number == old @number and @numbers_in_use == if is_answer { 1 } else { old @numbers_in_use }
@@ -101,27 +104,31 @@ pub fn Session.handle(edit self, event: Event) -> List<u8>? {
       @rewrite()
     }
     :reset => @rewrite()
-    :next | :previous | :timeout if @state != :acknowledged => @rewrite()
-    :home if @state != :acknowledged => {
-      // A wider row may have left the place part way along the first page. It can only move with
-      // a new number, or a repeated one would stand for two pages of the narrower row.
-      if @page == 0 and @numbers_in_use < 256 { @place = 0 }
-      @rewrite()
-    }
-    :next => @turn_to(@page + 1)
-    :previous => @turn_to(@page - 1)
-    :home => if @page == 0 { none } else { @turn_to(0) }
-    :timeout => none
+    :next => @press(@page + 1)
+    :previous => @press(@page - 1)
+    :home => @press(0)
+    :timeout => if @state == :acknowledged { none } else { @rewrite() }
     :ack(number) => {
-      if @state == :sent and (number else @number) == @number {
-        @state = :acknowledged
-        @place = @pages[@page].start
-        @numbers_in_use = 1  // Answers keep their order, so no earlier one is still to come.
-      }
-
+      if @state == :sent and (number else @number) == @number { @take_answer() }
       none
     }
   }
+}
+
+// A button asks for a page, but never leaves one that hasn't been acknowledged.
+fn Session.press(edit self, wanted: Int) -> List<u8>? {
+  if @state == :acknowledged { return @turn_to(wanted) }
+
+  // If the wanted page is the one on its way, a wider row may have left the place part way along
+  // it. That can only move with a new number, or a repeated one would stand for two narrower pages.
+  if wanted == @page and not @are_all_numbers_in_use() { @place = @pages[@page].start }
+  @rewrite()
+}
+
+fn Session.take_answer(edit self) {
+  @state = :acknowledged
+  @place = @pages[@page].start
+  @numbers_in_use = 1  // Answers keep their order, so no earlier one is still to come.
 }
 
 // Pages the label again, and moves to the page that has the visitor's place. That stays put while
@@ -138,7 +145,7 @@ fn Session.rewrite(edit self) -> List<u8> {
 }
 
 fn Session.turn_to(edit self, page: Int) -> List<u8>? {
-  if not (0 <= page < @pages.size) { return none }
+  if page == @page or not (0 <= page < @pages.size) { return none }
   shown = @row()
   @page = page
   @place = @pages[page].start
@@ -149,10 +156,12 @@ fn Session.turn_to(edit self, page: Int) -> List<u8>? {
 // If the numbers came round while they're all in use, a late answer could pass for the answer to a
 // later page. So the last one is repeated, and the page isn't turned until that's answered.
 fn Session.begin_update(edit self) {
-  if @numbers_in_use < 256 {
+  if not @are_all_numbers_in_use() {
     @number +%= 1
     @numbers_in_use += 1
   }
 
   @state = :sent
 }
+
+fn Session.are_all_numbers_in_use(self) -> Bool { @numbers_in_use == number_count }
