@@ -99,7 +99,7 @@ spec fn visit_of(session: Session) -> Visit {
     place: session.place,
     number: session.number,
     numbers_in_use: session.numbers_in_use,
-    is_acknowledged: session.state == :acknowledged,
+    is_acknowledged: session.is_acknowledged,
   }
 }
 
@@ -112,9 +112,7 @@ pub type Player {
 }
   claim follows(@label, @log, @steps)
   claim if @session is some(session) {
-    identical(session.label, @label)
-      and session.state != :unsent
-      and visit_after(@label, @log) == visit_of(session)
+    identical(session.label, @label) and visit_after(@label, @log) == visit_of(session)
   } else {
     visit_after(@label, @log) is none
   }
@@ -129,9 +127,13 @@ pub fn Player.play(edit self, event: Event) -> Step {
   claim identical(@label, old @label)
   claim @log == old @log + [event] and @steps == old @steps + [result]
 
-  if @session is none and event is :hello(width) { @session = Session.new(@label, width) }
   outcome = if edit @session is some(session) {
-    play(edit session, event)
+    respond(edit session, event)
+  } else if event is :hello(width) {
+    (session, frame) = sessions.start(@label, width)
+    greeted = sent(session, frame)
+    @session = session
+    greeted
   } else {
     :before_greeting
   }
@@ -150,7 +152,7 @@ pub fn Player.finish(self) -> Bool {
   }
 
   session = @session else fail NoGreeting {}
-  session.state == :acknowledged
+  session.is_acknowledged
 }
 
 pub fn run(label: Label, log: [Event]) -> Replay {
@@ -170,19 +172,21 @@ pub fn run(label: Label, log: [Event]) -> Replay {
   Replay { label: proof_only(label), log: proof_only(log), steps, ends_acknowledged }
 }
 
-fn play(edit session: Session, event: Event) -> Outcome {
-  proved require session.state != :unsent or event is :hello(_)
-  claim identical(session.label, old session.label) and session.state != :unsent
+fn respond(edit session: Session, event: Event) -> Outcome {
+  claim identical(session.label, old session.label)
   claim visit_of(session) == next_visit(session.label, visit_of(old session), event)
   claim is_right(session.label, visit_of(old session), event, result)
 
-  state_before = session.state
-  if session.handle(event) is some(frame) {
-    return :sent(Update { frame, page: session.page, page_count: session.pages.size })
-  }
-
-  if session.state != state_before { return :acknowledged }
+  was_acknowledged = session.is_acknowledged
+  if session.handle(event) is some(frame) { return sent(session, frame) }
+  if session.is_acknowledged and not was_acknowledged { return :acknowledged }
   if event is :next | :previous | :home { :no_such_page } else { :not_awaited }
+}
+
+fn sent(session: Session, take frame: List<u8>) -> Outcome {
+  require frame.size <= max_frame_size
+
+  :sent(Update { frame, page: session.page, page_count: session.pages.size })
 }
 
 spec fn sent_frames(steps: [Step]) -> [List<u8>] {

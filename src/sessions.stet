@@ -14,24 +14,26 @@ pub type Session {
   pub readonly pages: List<Page>,
   pub readonly page: Size = 0,
   pub readonly place: Size = 0,           // where the page last turned to or acknowledged starts
-  pub readonly number: u8 = 0,            // of the latest update
-  pub readonly numbers_in_use: Size = 0,  // that an answer could still have, up to the latest
-  pub readonly state: State = :unsent,
+  pub readonly number: u8 = 1,            // of the latest update
+  pub readonly numbers_in_use: Size = 1,  // that an answer could still have, up to the latest
+  pub readonly is_acknowledged: Bool = false,
 }
   claim @pages == paging.paginate(@label, @width) and @page < @pages.size
   claim @pages[@page].start <= @place < max(@pages[@page].end, 1)
   claim @numbers_in_use <= number_count
 
-// What has become of the current page.
-pub type State = unsent | sent | acknowledged
-
-pub fn Session.new(take label: Label, width: Width) -> Session {
-  claim identical(result.label, old label) and result.width == width
-  claim result.page == 0 and result.place == 0 and result.state == :unsent
-  claim result.number == 0 and result.numbers_in_use == 0
+// A session starts at the display's first greeting. Returns the frame to send for that, too.
+pub fn start(take label: Label, width: Width) -> (Session, List<u8>) {
+  spec session = result.0
+  claim identical(session.label, old label) and session.width == width
+  claim session.page == 0 and session.place == 0 and not session.is_acknowledged
+  claim session.number == 1 and session.numbers_in_use == 1
+  claim encoder.is_rewrite(result.1, 1, session.row()) and result.1.size <= encoder.max_frame_size
 
   pages = paging.paginate(label, width)
-  Session { label, width, pages }
+  started = Session { label, width, pages }
+  frame = encoder.rewrite(started.number, started.row())
+  (started, frame)
 }
 
 // What the pins should be. The claims on `handle` rest on this one.
@@ -45,16 +47,16 @@ pub fn Session.row(self) -> List<u8> {
 // Returns the frame to send, if the event calls for one.
 pub fn Session.handle(edit self, event: Event) -> List<u8>? {
   spec is_button = event is :next | :previous | :home
-  spec was_acknowledged = old @state == :acknowledged
+  spec was_acknowledged = old @is_acknowledged
   spec may_turn = is_button and was_acknowledged
   spec is_ack_missing = not was_acknowledged and (is_button or event is :timeout)
-  spec is_answer = old @state == :sent and (event == :ack(none) or event == :ack(old @number))
+  spec is_answer = not was_acknowledged and (event == :ack(none) or event == :ack(old @number))
 
   // A page is acknowledged only by an answer to the latest update, and never changes unsent.
   claim if result is none {
-    @row() == (old self).row() and @state == if is_answer { :acknowledged } else { old @state }
+    @row() == (old self).row() and @is_acknowledged == (was_acknowledged or is_answer)
   } else {
-    @state == :sent
+    not @is_acknowledged
   }
 
   // Each update takes the next number, unless all of them are in use.
@@ -107,9 +109,9 @@ pub fn Session.handle(edit self, event: Event) -> List<u8>? {
     :next => @press(@page + 1)
     :previous => @press(@page - 1)
     :home => @press(0)
-    :timeout => if @state == :acknowledged { none } else { @rewrite() }
+    :timeout => if @is_acknowledged { none } else { @rewrite() }
     :ack(number) => {
-      if @state == :sent and (number else @number) == @number { @take_answer() }
+      if not @is_acknowledged and (number else @number) == @number { @take_answer() }
       none
     }
   }
@@ -117,7 +119,7 @@ pub fn Session.handle(edit self, event: Event) -> List<u8>? {
 
 // A button asks for a page, but never leaves one that hasn't been acknowledged.
 fn Session.press(edit self, wanted: Int) -> List<u8>? {
-  if @state == :acknowledged { return @turn_to(wanted) }
+  if @is_acknowledged { return @turn_to(wanted) }
 
   // If the wanted page is the one on its way, a wider row may have left the place part way along
   // it. That can only move with a new number, or a repeated one would stand for two narrower pages.
@@ -126,7 +128,7 @@ fn Session.press(edit self, wanted: Int) -> List<u8>? {
 }
 
 fn Session.take_answer(edit self) {
-  @state = :acknowledged
+  @is_acknowledged = true
   @place = @pages[@page].start
   @numbers_in_use = 1  // Answers keep their order, so no earlier one is still to come.
 }
@@ -161,7 +163,7 @@ fn Session.begin_update(edit self) {
     @numbers_in_use += 1
   }
 
-  @state = :sent
+  @is_acknowledged = false
 }
 
 fn Session.are_all_numbers_in_use(self) -> Bool { @numbers_in_use == number_count }

@@ -8,16 +8,24 @@ fn bells() -> Label {
 
 // Plays a log to a display that gets every frame, and lists what each frame is and leaves.
 fn played(log: Str) -> List<Text> {
-  var session = Session.new(bells(), 8), pins = List<u8>(), updates = List<Text>()
-  for event in events.parse(log.replace(", ", "\n")) {
+  said = events.parse(log.replace(", ", "\n"))
+  :hello(first_width) = said[0] else panic("a session starts with a greeting")
+  var (session, first_frame) = start(bells(), first_width)
+  var pins = List.filled(first_width, u8('?'))
+  var updates: List<Text> = [apply(first_frame, edit pins)]
+  for event in said[1..] {
     if event is :hello(width) { pins = List.filled(width, u8('?')) }
     frame = session.handle(event) else continue
-    got = decoder.decode(pins, frame) else panic("the frame was refused")
-    pins = got.row
-    updates.push("{if got.is_rewrite { "R" } else { "P" }} {pins.utf8_lossy().replace("\0", "_")}")
+    updates.push(apply(frame, edit pins))
   }
 
   updates
+}
+
+fn apply(frame: [u8], edit pins: List<u8>) -> Text {
+  got = decoder.decode(pins, frame) else panic("the frame was refused")
+  pins = got.row
+  "{if got.is_rewrite { "R" } else { "P" }} {pins.utf8_lossy().replace("\0", "_")}"
 }
 
 test "buttons turn acknowledged pages, and stop at both ends" {
@@ -109,18 +117,22 @@ type Exhibit {
 }
 
 fn Exhibit.new(label: Label, width: Width) -> Exhibit {
+  (session, frame) = start(label, width)
   var exhibit = Exhibit {
-    session: Session.new(label, width),
+    session,
     pins: List.filled(width, u8('?')),
     shown: List.filled(label.cells.size, false),
   }
 
-  exhibit.tell(:hello(width))
+  exhibit.send(frame)
   exhibit
 }
 
 fn Exhibit.tell(edit self, event: Event) {
-  frame = @session.handle(event) else return
+  if @session.handle(event) is some(frame) { @send(frame) }
+}
+
+fn Exhibit.send(edit self, frame: [u8]) {
   @frames.push_back((frame, @session.pages[@session.page]))
 }
 
@@ -177,7 +189,7 @@ test "on a bad line, an acknowledged page is on the pins and none is passed unsh
   for mishap in mishaps {
     exhibit.suffer(mishap)
     page = exhibit.session.page
-    if exhibit.session.state == :acknowledged { expect exhibit.pins == pages[page].bytes }
+    if exhibit.session.is_acknowledged { expect exhibit.pins == pages[page].bytes }
     if pages.find_where(row => row.bytes == exhibit.pins) is some(on_pins) { shown.add(on_pins) }
     for earlier in 0..page { expect shown.has(earlier) }
   }
@@ -190,7 +202,7 @@ test "an answer that comes 256 updates late isn't taken for the latest" {
   for mishap in [Mishap.deliver_frame, :scramble_and_reset] { exhibit.suffer(mishap) }
   for _ in 0..3 { exhibit.suffer(:press_next) }
   exhibit.suffer(:deliver_answer)
-  expect exhibit.session.state == :sent
+  expect not exhibit.session.is_acknowledged
 }
 
 test "a chattering button on a slow line skips no page" {
@@ -228,7 +240,7 @@ test "a late answer isn't taken for another page after the width changes and cha
   }
 
   for mishap in [Mishap.deliver_frame, :deliver_answer] { exhibit.suffer(mishap) }
-  expect exhibit.session.state == :acknowledged and exhibit.pins == "one\0\0".bytes
+  expect exhibit.session.is_acknowledged and exhibit.pins == "one\0\0".bytes
   expect exhibit.session.row() == exhibit.pins
 }
 
@@ -238,7 +250,7 @@ fn Exhibit.check(self) {
   expect @shown[..page.start].all(was_shown => was_shown)
 
   is_greeting_on_its_way = @answers.any(answer => answer is :hello(_))
-  if @session.state == :acknowledged and not is_greeting_on_its_way {
+  if @session.is_acknowledged and not is_greeting_on_its_way {
     expect @has_on_pins(page, @session.width)
   }
 }
@@ -281,7 +293,7 @@ test "on a bad line with any label and changing displays, a visitor can read eve
   // Once the line is mended, one timeout is enough to recover, and each press turns a page.
   for mishap in [Mishap.deliver_all, :time_out, :deliver_all] { exhibit.suffer(mishap) }
   for page in exhibit.session.page..exhibit.session.pages.size {
-    expect exhibit.session.page == page and exhibit.session.state == :acknowledged
+    expect exhibit.session.page == page and exhibit.session.is_acknowledged
     exhibit.check()
     exhibit.suffer(:press_next)
     exhibit.suffer(:deliver_all)
@@ -336,15 +348,14 @@ test "whatever came before, a visitor who goes home is shown what the first visi
   later: List<Event>,
 ) {
   var rng = random.new(seed)
-  var session = Session.new(random_label(edit rng), random_width(edit rng))
-  _ = session.handle(:hello(session.width))
+  var session = start(random_label(edit rng), random_width(edit rng)).0
   for _ in 0..rng.below(30) {
     for event in [Event.ack(none), :next] { _ = session.handle(event) }
   }
 
   for event in earlier + [:ack(none), :home, :ack(none)] { _ = session.handle(event) }
-  var first = Session.new(session.label, session.width)
-  for event in [Event.hello(session.width), :ack(none)] { _ = first.handle(event) }
+  var first = start(session.label, session.width).0
+  _ = first.handle(:ack(none))
 
   // The update numbers have carried on, so the display's answers have too.
   lead = session.number -% first.number
