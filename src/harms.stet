@@ -1,5 +1,9 @@
 // What must never happen to a visitor, over a whole log. These claims don't say how the encoder
 // should act, so they would catch a mistake in the rules of visits.stet too.
+//
+// Each `proof fn` here is a promise. Their lemmas are in proofs/harms.stet.
+part proofs/harms
+
 import ./decoder { decode }
 import ./encoder
 import ./events { Event }
@@ -70,20 +74,6 @@ pub proof fn acknowledged_page_is_on_the_pins(
   display_keeps_up(label, log, steps, lost, done)
 }
 
-proof fn display_keeps_up(label: Label, log: [Event], steps: [Step], lost: Set<Int>, done: Int) {
-  require follows(label, log, steps), 0 <= done <= log.size
-  require lost.is_empty() or answers_truly(label, log, steps, lost)
-
-  spec display = display_after(steps[..done], lost)
-  claim if visit_after(label, log[..done]) is some(visit) {
-    display.pins.size == visit.width
-      and (if visit.is_acknowledged or lost.is_empty() { display.has_applied_latest })
-      and if display.has_applied_latest { display.pins == row(label, visit) }
-  }
-
-  if done > 0 { display_keeps_up(label, log, steps, lost, done - 1) }
-}
-
 // Whichever frames are lost, no one flipped bit in a patch makes the display accept a row that
 // isn't the page.
 pub proof fn no_flipped_bit_in_a_patch_raises_another_row(
@@ -130,16 +120,6 @@ pub proof fn a_number_stands_for_one_page(label: Label, log: [Event], start: Int
   }
 }
 
-proof fn numbers_count_up(label: Label, log: [Event], start: Int, end: Int, first: Visit) {
-  require is_one_wait(label, log, start, end), visit_after(label, log[..start]) == first
-  claim visit_after(label, log[..end]) is some(latest)
-    and latest.numbers_in_use >= first.numbers_in_use
-    and latest.number == (first.number + latest.numbers_in_use - first.numbers_in_use) % 256
-    and if latest.numbers_in_use == first.numbers_in_use { latest.place == first.place }
-
-  if end > start { numbers_count_up(label, log, start, end - 1, first) }
-}
-
 // A line that may delay or lose any frame or answer, but keeps their order. When the display says
 // event `at`, the last frame to have reached it was the latest one after `reached[at]` events. An
 // answer names that update, which was made for the display's width. A bare one is never late.
@@ -181,64 +161,6 @@ pub proof fn only_an_answered_page_is_acknowledged(
   page_has_the_place(label, log, reached[at])
 }
 
-// How often the update number has moved on in the first `done` events.
-spec fn renumberings(label: Label, log: [Event], done: Int) -> Int {
-  claim result >= 0
-
-  if not (0 < done <= log.size) { return 0 }
-  before = visit_after(label, log[..done - 1]) else return 0
-  renumberings(label, log, done - 1)
-    + if next_visit(label, before, log[done - 1]).number == before.number { 0 } else { 1 }
-}
-
-proof fn number_follows_count(label: Label, log: [Event], done: Int) {
-  require 0 <= done <= log.size
-  claim if visit_after(label, log[..done]) is some(visit) {
-    visit.number == (1 + renumberings(label, log, done)) % 256
-  } else {
-    renumberings(label, log, done) == 0
-  }
-
-  if done > 0 { number_follows_count(label, log, done - 1) }
-}
-
-proof fn one_number_has_one_place(label: Label, log: [Event], start: Int, end: Int) {
-  require 0 <= start <= end <= log.size
-  claim renumberings(label, log, start) <= renumberings(label, log, end)
-  claim if visit_after(label, log[..start]) is some(first) {
-    visit_after(label, log[..end]) is some(latest)
-      and if renumberings(label, log, start) == renumberings(label, log, end)
-          and not latest.is_acknowledged {
-            latest.place == first.place
-          }
-  }
-
-  if end > start { one_number_has_one_place(label, log, start, end - 1) }
-}
-
-// The display is never further behind than the numbers in use allow.
-proof fn answers_name_numbers_in_use(label: Label, log: [Event], reached: [Int], at: Int) {
-  require answers_in_order(label, log, reached), 0 <= at < log.size
-  claim if visit_after(label, log[..at]) is some(visit) {
-    renumberings(label, log, at) - renumberings(label, log, reached[at]) < visit.numbers_in_use
-  }
-
-  if at == 0 { return }
-  answers_name_numbers_in_use(label, log, reached, at - 1)
-  one_number_has_one_place(label, log, reached[at - 1], reached[at])
-  number_follows_count(label, log, reached[at - 1])
-}
-
-proof fn page_has_the_place(label: Label, log: [Event], done: Int) {
-  require 0 <= done <= log.size
-  claim if visit_after(label, log[..done]) is some(visit) {
-    0 <= visit.place < max(label.cells.size, 1)
-      and visit.page == page_with(label, visit.width, visit.place)
-  }
-
-  if done > 0 { page_has_the_place(label, log, done - 1) }
-}
-
 // Whether the display acknowledged a page with this cell, at some point in the first `done` events.
 pub spec fn was_shown(label: Label, log: [Event], done: Int, cell: Int) -> Bool {
   any earlier in 0..min(done, log.size) + 1 {
@@ -260,17 +182,6 @@ pub proof fn no_cell_is_passed_unshown(label: Label, log: [Event], done: Int, ce
   all_before_the_place_was_shown(label, log, done, cell)
 }
 
-proof fn all_before_the_place_was_shown(label: Label, log: [Event], done: Int, cell: Int) {
-  require 0 <= done <= log.size
-  claim if visit_after(label, log[..done]) is some(visit) and 0 <= cell < visit.place {
-    was_shown(label, log, done, cell)
-  }
-
-  if done == 0 { return }
-  page_has_the_place(label, log, done - 1)
-  all_before_the_place_was_shown(label, log, done - 1, cell)
-}
-
 // Whether the event at `home` is that key, pressed on an acknowledged page, and `next` isn't
 // pressed from then up to `end`.
 pub spec fn has_gone_home(label: Label, log: [Event], home: Int, end: Int) -> Bool {
@@ -288,15 +199,6 @@ pub proof fn home_stays_at_the_start(label: Label, log: [Event], home: Int, end:
 
   acknowledged_page_starts_at_the_place(label, log, home)
   if end > home + 1 { home_stays_at_the_start(label, log, home, end - 1) }
-}
-
-proof fn acknowledged_page_starts_at_the_place(label: Label, log: [Event], done: Int) {
-  require 0 <= done <= log.size
-  claim if visit_after(label, log[..done]) is some(visit) and visit.is_acknowledged {
-    visit.place == first_cell(label, visit)
-  }
-
-  if done > 0 { acknowledged_page_starts_at_the_place(label, log, done - 1) }
 }
 
 // What a display would say in place of this, if the update numbers were `lead` further on.
