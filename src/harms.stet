@@ -114,10 +114,12 @@ pub proof fn a_number_stands_for_one_page(label: Label, log: [Event], start: Int
     row(label, first) == row(label, latest)
   }
 
-  if visit_after(label, log[..start]) is some(first) {
-    numbers_count_up(label, log, start, end, first)
-    page_has_the_place(label, log, start)
-  }
+  a_wait_frees_no_number(label, log, start, end)
+  number_follows_count(label, log, start)
+  number_follows_count(label, log, end)
+  one_number_has_one_place(label, log, start, end)
+  page_has_the_place(label, log, start)
+  page_has_the_place(label, log, end)
 }
 
 // A line that may delay or lose any frame or answer, but keeps their order. When the display says

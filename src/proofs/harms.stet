@@ -93,12 +93,13 @@ proof fn answers_name_numbers_in_use(label: Label, log: [Event], reached: [Int],
   number_follows_count(label, log, reached[at - 1])
 }
 
-proof fn numbers_count_up(label: Label, log: [Event], start: Int, end: Int, first: Visit) {
-  require is_one_wait(label, log, start, end), visit_after(label, log[..start]) == first
-  claim visit_after(label, log[..end]) is some(latest)
-    and latest.numbers_in_use >= first.numbers_in_use
-    and latest.number == (first.number + latest.numbers_in_use - first.numbers_in_use) % 256
-    and if latest.numbers_in_use == first.numbers_in_use { latest.place == first.place }
+// Every number that's taken during a wait is still in use, so they can't have come round.
+proof fn a_wait_frees_no_number(label: Label, log: [Event], start: Int, end: Int) {
+  require is_one_wait(label, log, start, end)
+  claim if visit_after(label, log[..end]) is some(latest) {
+    renumberings(label, log, end) - renumberings(label, log, start) < latest.numbers_in_use
+      and if latest.is_acknowledged { visit_after(label, log[..start]) == latest }
+  }
 
-  if end > start { numbers_count_up(label, log, start, end - 1, first) }
+  if end > start { a_wait_frees_no_number(label, log, start, end - 1) }
 }
