@@ -49,31 +49,29 @@ pub fn rewrite(number: u8, row: [u8]) -> List<u8> {
   frame(number, concat([[rewrite_tag], row]), row)
 }
 
-// The shortest frame, unless that's a patch that one flipped bit could turn into another row.
+// The shortest frame, unless that's a patch that one flipped bit could turn into another row. A tie
+// goes to the rewrite, which doesn't depend on the pins.
 pub fn page_turn(number: u8, before: [u8], after: [u8]) -> List<u8> {
   require before.size == after.size, after.size <= 255
   claim is_page_turn(result, number, before, after) and result.size <= max_frame_size
 
   whole = rewrite(number, after)
-  best = shortest(number, before, after)
-  if best.size < whole.size and flips.withstands_any_flip(best, before, after) {
-    best
+  patch = shortest_patch(number, before, after)
+  prove is_shortest(patch, number, before, after) or is_shortest(whole, number, before, after)
+  if patch.size < whole.size and flips.withstands_any_flip(patch, before, after) {
+    patch
   } else {
     whole
   }
 }
 
-// The shortest frame that takes the pins from `before` to `after`. A tie goes to the rewrite, which
-// doesn't depend on the pins.
-fn shortest(number: u8, before: [u8], after: [u8]) -> List<u8> {
+// Only the rewrite could take the pins from `before` to `after` in fewer bytes.
+fn shortest_patch(number: u8, before: [u8], after: [u8]) -> List<u8> {
   require before.size == after.size, after.size <= 255
-  claim is_shortest(result, number, before, after) and result.size <= max_frame_size
-
-  whole = rewrite(number, after)
-  patch = frame(number, concat([[patch_tag], patching.cheapest_stretches(before, after)]), after)
-  prove every change: List<u8> {
-    if changes(change, before, after) {
-      min(patch.size, whole.size) <= overhead(number, checksum(number, after)) + wire.cost(change)
+  claim updates(result, number, before, after)
+  claim every change: List<u8> {
+    if changes(change, before, after) and change[0] == patch_tag {
+      result.size <= overhead(number, checksum(number, after)) + wire.cost(change)
     }
   } by {
     prove if change.size > 0 {
@@ -81,7 +79,7 @@ fn shortest(number: u8, before: [u8], after: [u8]) -> List<u8> {
     }
   }
 
-  if patch.size < whole.size { patch } else { whole }
+  frame(number, concat([[patch_tag], patching.cheapest_stretches(before, after)]), after)
 }
 
 fn frame(number: u8, change: [u8], row: [u8]) -> List<u8> {
