@@ -30,7 +30,7 @@ test "a malformed change is refused" {
   expect row_after(['P', 1, 1, 'b', 0, 1, 'a'], "abcde") is none
 }
 
-test "a frame with one damaged byte is refused" {
+test "this one patch is refused, whichever of its bytes is damaged and however" {
   frame = wire.frame(concat([[7, 'P', 1, 2, 0x7e, 'y'], checksum(7, "a~yde")]))
   expect decode("abcde", frame) == Decoded { number: 7, is_rewrite: false, row: copy "a~yde".bytes }
   for at, byte in frame {
@@ -40,6 +40,15 @@ test "a frame with one damaged byte is refused" {
       expect decode("abcde", damaged) is none
     }
   }
+}
+
+// That's why the encoder tries every bit of a patch before it sends it.
+test "one flipped bit does get another patch past the checksum" {
+  pair: [u8; 8] = [0x0f, 0x01, 0x0a, 0x17, 0, 0, 0, 0]
+  var frame: [u8; 13] = [0x7e, 2, 'P', 0, 4, 0x17, 0x7d, 0x31, 0x01, 0x07, 0x80, 0xf3, 0x7e]
+  expect decode(pair, frame)?.row == [0x17, 0x11, 0x01, 0x07, 0, 0, 0, 0]  // "real"
+  frame[3] = 1
+  expect decode(pair, frame)?.row == [0x0f, 0x17, 0x11, 0x01, 0x07, 0, 0, 0]  // "preal"
 }
 
 test "no patch crashes the decoder or changes the width" (pins: List<u8>, stretches: List<u8>) {
