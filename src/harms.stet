@@ -116,10 +116,8 @@ pub proof fn a_number_stands_for_one_page(label: Label, log: [Event], start: Int
 
   a_wait_frees_no_number(label, log, start, end)
   number_follows_count(label, log, start)
-  number_follows_count(label, log, end)
   one_number_has_one_place(label, log, start, end)
   page_has_the_place(label, log, start)
-  page_has_the_place(label, log, end)
 }
 
 // A line that may delay or lose any frame or answer, but keeps their order. When the display says
