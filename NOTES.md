@@ -41,7 +41,8 @@
 - An empty line in a label adds no page, and a label with no cells is one blank page.
 - Events before the first greeting are ignored.
 - A button that points past the first or the last page sends nothing, if that page is acknowledged.
-- Turning to a page with the same cells still sends an update, with no stretches, to be acknowledged.
+- Turning to a page with the same cells still sends an update, with no stretches, to be
+  acknowledged.
 - A reset keeps the page and the width. Update numbers carry on through resets and greetings.
 
 ### Logs and the preview
@@ -60,5 +61,6 @@
 - Input that's already waiting is read before the clock runs out, up to 4,096 bytes of it. So a slow
   reader of the preview doesn't make an answer late.
 - A run opens `--out` before it empties the record, and waits for a named pipe to have a reader.
-- If a write to the record fails, that event isn't acted on, and any part of its line is cut off again.
+- If a write to the record fails, that event isn't acted on, and any part of its line is cut off
+  again.
 - The record and the frames outlast a killed run, but aren't synced against a power cut.
