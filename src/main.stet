@@ -118,10 +118,15 @@ fn run(options: Options) {
 
 fn run_live(options: Options) {
   // No file is emptied until the command line and the label have been accepted.
-  claim before file_changes.create(_, _) { sharing.check returned _ and read_label returned _ }
+  claim before file_changes.create(_, _) {
+    sharing.check returned _ and sharing.check_record never failed and read_label returned _
+  }
 
   // Nor is any event read, even if there's no file to empty.
-  claim before live.serve(_, _, _, _) { sharing.check returned _ }
+  claim before live.serve(_, _, _, _) {
+    sharing.check returned _ and sharing.check_record returned _
+  }
+
   claim before read_label(path) { path == options.label.path() }
   claim before live.serve(label, width, wait_ms, _) {
     (last read_label returned read and identical(read, label))
